@@ -1,0 +1,98 @@
+// The show that's to be checked: the modules in the field, and the script's cues.
+import csv
+import ./units { Millis, Ppm, Seconds, ShowTime }
+
+type Name = Text where not it.is_blank(), "can't be blank"
+
+type Time = Seconds where 0 <= it <= 1_000_000_000
+type Offset = Millis where -1_000_000_000_000 <= it <= 1_000_000_000_000
+type Span = Millis where 0 <= it <= 1_000_000_000_000
+type Drift = Ppm where -1_000_000 <= it <= 1_000_000  // From a stopped clock to double speed.
+type Percent = Int where 0 <= it <= 100
+
+// How a simulated module falls short of a perfect one. Only the module's own process acts on this.
+// The checks have to find it out from what the module reports.
+pub data Hardware {
+  offset_ms: Offset = 0,      // what its clock reads when the show begins
+  drift_ppm: Drift = 0,       // how fast its clock runs, or if negative, how slow
+  jitter_ms: Span = 0,        // the most that it's early or late in timing a pulse
+  delay_ms: Span = 0,         // how long it takes to fire
+  loss_percent: Percent = 0,  // the chance that it misses a pulse
+  deaf_from_s: Time? = none,  // when in the show it stops hearing pulses
+}
+
+pub Hardware is csv.Csv
+
+pub data Module { name: Text, hardware: Hardware = Hardware {} }
+
+// `owner` is a position in the show's modules.
+pub data Cue { name: Text, owner: Size, time: ShowTime }
+
+// Modules and cues are in the order of their files, and are known elsewhere by their positions.
+pub data Show { modules: List<Module>, cues: List<Cue> }
+  where cues.all(cue => cue.owner < modules.size)
+
+// A file that's valid CSV, but doesn't describe a show.
+pub data Mistake { message: Text }
+
+pub Mistake is Shown {
+  fn text(self) -> Text { @message }
+}
+
+data ModuleRow is csv.Csv { module: Name }
+data CueRow is csv.Csv { cue: Name, module: Name, time_s: Time }
+
+fn open(text: Str) -> csv.Reader {
+  var reader = csv.named_reader(text, ',')
+  reader.rename_columns(name => name.trim().lower_ascii())
+  reader
+}
+
+// Reads a field file, which has a row for each module.
+pub fn parse_field(text: Str) -> List<Module> {
+  var reader = open(text), modules = List<Module>(), names = Set<Text>()
+  optional_columns = csv.column_names<Hardware>()
+
+  // If a misspelled column were ignored, its modules would pass as perfect ones.
+  for column in reader.names {
+    if column != "module" and not optional_columns.has(column) {
+      fail Mistake { message: "there's no such column as \"{column}\"" }
+    }
+  }
+
+  allow_missing: List<Str> = optional_columns.map(column => column[..])
+  options = csv.RecordOptions { allow_missing, trim_cells: true }
+  while reader.next() {
+    name = reader.decode<ModuleRow>(options).module
+    if names.has(name) {
+      fail Mistake { message: "line {reader.line}: module {name} is listed twice" }
+    }
+
+    names.add(name)
+    modules.push(Module { name, hardware: reader.decode<Hardware>(options) })
+  }
+
+  modules
+}
+
+// Reads a script, which has a row for each cue, for a field that has these modules.
+pub fn parse_script(text: Str, take modules: List<Module>) -> Show {
+  var positions = Map<Text, Size>()
+  for position, module in modules { positions[module.name] = position }
+
+  var reader = open(text), cues = List<Cue>(), seen = Set<(Size, Text)>()
+  while reader.next() {
+    row = reader.decode<CueRow>(csv.RecordOptions { trim_cells: true })
+    owner = positions.get(row.module)
+      else fail Mistake { message: "line {reader.line}: module {row.module} isn't in the field" }
+    if seen.has((owner, row.cue)) {
+      fail Mistake { message: "line {reader.line}: module {row.module} already has cue {row.cue}" }
+    }
+
+    seen.add((owner, row.cue))
+    cues.push(Cue { name: row.cue, owner, time: row.time_s.units })
+  }
+
+  if cues.is_empty() { fail Mistake { message: "the script has no cues" } }
+  Show { modules, cues }
+}

@@ -1,0 +1,51 @@
+const two_modules: Str = "module\nnorth\nsouth\n"
+
+// Returns the message with which the files are refused, or "" if they aren't.
+fn refusal(field: Str, script: Str = "cue,module,time_s\n1,north,1\n") -> Text {
+  _ = parse_script(script, parse_field(field)) catch e { return "{e}" }
+  ""
+}
+
+test "a field's missing columns describe perfect hardware" {
+  expect parse_field("Module, drift_ppm, deaf_from_s\nnorth, -12.5, 30\nsouth,0,\n") == [
+    Module { name: "north", hardware: Hardware { drift_ppm: -12.5, deaf_from_s: 30 } },
+    Module { name: "south" },
+  ]
+}
+
+test "a script may be in any order, have other columns, and number each module's cues apart" {
+  script = "effect,cue,module,time_s\r\n\"red, then gold\",1,south,2.000001\r\ncomet,1,north,0\r\n"
+  expect parse_script(script, parse_field(two_modules)).cues
+    == [Cue { name: "1", owner: 1, time: 2_000_001 }, Cue { name: "1", owner: 0, time: 0 }]
+}
+
+test "a field with a mistake is refused" {
+  expect refusal("module,drift_pmm\nnorth,5\n") == "there's no such column as \"drift_pmm\""
+  expect refusal("module\nnorth\nnorth\n") == "line 3: module north is listed twice"
+  expect refusal("module,loss_percent\nnorth,101\n").contains("loss_percent")
+  expect refusal("module,jitter_ms\nnorth,-1\n").contains("jitter_ms")
+  expect refusal("module,drift_ppm\nnorth,\n").contains("drift_ppm")
+  expect refusal("module,drift_ppm\n ,1\n").contains("module")
+}
+
+test "a script with a mistake is refused" {
+  header = "cue,module,time_s\n"
+  expect refusal(two_modules, each("", "cue,module,time_s\n")) == "the script has no cues"
+  expect refusal(two_modules, "{header}1,west,1\n") == "line 2: module west isn't in the field"
+  expect refusal(two_modules, "{header}1,north,1\n1,north,2\n")
+    == "line 3: module north already has cue 1"
+}
+
+test "a cue's time is never guessed or rounded" {
+  time = each("", "-1", "1:30", "0.0000001", "1000000001", "NaN")
+  expect refusal(two_modules, "cue,module,time_s\n1,north,{time}\n").contains("time_s")
+}
+
+test "damaged files are read or refused, and never cause a panic" (at: u8, byte: u8?) {
+  var bytes = copy "module,drift_ppm\nnorth,5.5\n|cue,module,time_s\n\"1\",north,1.5\n".bytes
+  index = Int(at) % bytes.size
+  if byte is some(new) { bytes[index] = new } else { bytes.truncate(index) }
+  text = bytes.utf8_lossy()
+  (field, script) = text.cut('|')
+  _ = refusal(field, script else "")
+}
