@@ -1,16 +1,20 @@
 // dryrun check SCRIPT FIELD
+// dryrun module [HARDWARE OPTIONS]
 import cli
 import io
 import system
-import ./show { Show }
+import ./protocol
+import ./show { Hardware, Show }
+import ./simulator { Simulator }
 
 // Checks that a fireworks show's firing modules will fire on cue.
 type Command =
   | check(script: cli.File, field: cli.File)  // run the show on simulated modules
+  | module(Hardware)  // act as one simulated module, on standard input and output
 
 Command is cli.Cli
 
-// Why the show couldn't be read, in words for the user.
+// Why the input can't be used, in words for the user.
 data BadInput { message: Text }
 
 fn read_show(script: cli.File, field: cli.File) -> Show {
@@ -36,9 +40,32 @@ fn check(script: cli.File, field: cli.File) -> u8 {
   0
 }
 
+fn simulate_module(hardware: Hardware) {
+  var module = Simulator(hardware)
+  io.with_stdout(add => io.each_stdin_line(line => {
+    message = protocol.parse_message(line) else fail BadInput { message: "a line isn't a message" }
+    replies = module.receive(message) catch refusal { fail BadInput { message: refusal.message } }
+    for reply in replies { add(reply.line()) }
+  }))
+
+  if not module.is_disarmed() { fail BadInput { message: "the input ended before `disarm`" } }
+}
+
+fn run_module(hardware: Hardware) -> u8 {
+  simulate_module(hardware) catch e {
+    return match e {
+      BadInput(bad) => report_error(2, bad.message)
+      io.Error(reason) => report_error(3, reason.unquoted())
+    }
+  }
+
+  0
+}
+
 fn main() -> u8 {
   command = cli.read<Command>("dryrun") catch e { return cli.report(e) }
   match command {
     :check(script, field) => check(script, field)
+    :module(hardware) => run_module(hardware)
   }
 }

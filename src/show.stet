@@ -1,4 +1,5 @@
 // The show that's to be checked: the modules in the field, and the script's cues.
+import cli
 import csv
 import ./units { Millis, Ppm, Seconds, ShowTime }
 
@@ -22,6 +23,7 @@ pub data Hardware {
 }
 
 pub Hardware is csv.Csv
+pub Hardware is cli.Cli
 
 pub data Module { name: Text, hardware: Hardware = Hardware {} }
 

@@ -10,3 +10,9 @@ pub const max_micros = 1_000_000_000_000_000
 
 // Microseconds since the show began, on the controller's clock.
 pub type ShowTime = Int where 0 <= it <= max_micros
+
+// The same for a sync pulse, which may come after the latest cue.
+pub type PulseTime = Int where 0 <= it <= 2 * max_micros
+
+// Microseconds on a module's own clock.
+pub type LocalTime = Int where -8 * max_micros <= it <= 8 * max_micros

@@ -1,0 +1,71 @@
+// A simulated firing module. It times each of its cues on its own clock, counting from the last
+// sync pulse that it heard. Show time moves on with each pulse that's sent, so nothing waits.
+import random
+import ./protocol { Message, Reply }
+import ./show { Hardware }
+import ./units { LocalTime, PulseTime, ShowTime }
+
+pub table Refusal | message: Str {
+  not_armed       | "a message came while the module wasn't armed"
+  already_armed   | "the module was armed twice"
+}
+
+type Phase = unarmed | armed(module: Size) | disarmed
+
+pub type Simulator {
+  hardware: Hardware,
+  phase: Phase = :unarmed,
+  rng: random.Rng = random.new(0),
+  waiting: Heap<(ShowTime, Size)> = Heap(),  // Its cues that haven't fired, earliest first.
+  lead: Int = 0,  // How far ahead of the show its clock was, at the last pulse that it heard.
+}
+
+pub fn Simulator.new(hardware: Hardware) -> Simulator { Simulator { hardware } }
+
+pub fn Simulator.is_disarmed(self) -> Bool { @phase is :disarmed }
+
+// Returns what the module's clock reads as it hears the pulse, or none if it misses it.
+fn Simulator.hear(edit self, sent: PulseTime) -> LocalTime? {
+  if @hardware.deaf_from_s is some(deaf_from) and sent >= deaf_from.units { return none }
+  if @rng.below(100) < @hardware.loss_percent { return none }
+
+  gained = sent.mul_div(@hardware.drift_ppm.units, 1_000_000_000, :half_even)
+    else panic("a clock gains no more than the time that has passed")
+  jitter = @rng.between(-@hardware.jitter_ms.units, @hardware.jitter_ms.units)
+  @hardware.offset_ms.units + sent + gained + jitter
+}
+
+// Fires the cues that are due before this pulse, and then listens for it.
+fn Simulator.advance(edit self, sent: PulseTime) -> List<Reply> {
+  var replies = List<Reply>()
+  while @waiting.peek() is some((time, cue)) and time < sent {
+    replies.push(:fire(cue, time + @lead + @hardware.delay_ms.units))
+    _ = @waiting.pop((a, b) => a < b)
+  }
+
+  if @hear(sent) is some(heard) {
+    @lead = heard - sent
+    replies.push(:sync(sent, heard))
+  }
+
+  replies
+}
+
+// Acts on a message, and returns the module's replies.
+pub fn Simulator.receive(edit self, message: Message) -> List<Reply> {
+  match (@phase, message) {
+    (:unarmed, :arm(module)) => {
+      @phase = :armed(module)
+      @rng = random.new(module)  // Modules differ, but a dry run can be repeated.
+    }
+    (_, :arm(_)) => fail Refusal.already_armed
+    (:unarmed | :disarmed, _) => fail Refusal.not_armed
+    (:armed(module), :cue(cue, owner, time)) => {
+      if owner == module { @waiting.push((time, cue), (a, b) => a < b) }
+    }
+    (:armed(_), :sync(sent)) => return @advance(sent)
+    (:armed(_), :disarm) => @phase = :disarmed
+  }
+
+  []
+}
