@@ -16,3 +16,6 @@ pub type PulseTime = Int where 0 <= it <= 2 * max_micros
 
 // Microseconds on a module's own clock.
 pub type LocalTime = Int where -8 * max_micros <= it <= 8 * max_micros
+
+// A local time that has been turned into show time. It may be before the show, or long after it.
+pub type CorrectedTime = Int where -4000 * max_micros <= it <= 4000 * max_micros
