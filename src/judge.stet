@@ -1,0 +1,134 @@
+// Decides, from what the modules said, whether each cue would fire on time.
+import ./answers { Answers, Fault }
+import ./drift { Estimate }
+import ./show { Show }
+import ./units { CorrectedTime, LocalTime, ShowTime }
+
+// In microseconds, either side of the scripted time.
+pub type Tolerance = Int where it >= 0
+
+pub type Verdict =
+  | within(CorrectedTime)
+  | flagged(CorrectedTime)
+  | unestimated   // Its module's clock is unknown.
+  | no_fire_time  // Its module gave no time for it that could be corrected.
+
+// `cue` is a position in the script.
+pub data Judgment { cue: Size, verdict: Verdict }
+
+// What was found out about one module.
+pub data Finding {
+  usable_pulses: Size,
+  estimate: Estimate?,
+  fault: Fault?,
+  judgments: List<Judgment>,
+}
+
+// The time at which the module's answers put the cue, once they're corrected for its clock.
+spec fn corrected_time(answers: Answers, cue: Size) -> CorrectedTime? {
+  (try answers.fit.estimate()).correct(try answers.fire_time(cue))
+}
+
+spec fn times_judged(judgments: [Judgment], cue: Int) -> Int {
+  judgments.count(judgment => judgment.cue == cue)
+}
+
+spec fn is_further(time: Int, scripted: Int, tolerance: Int) -> Bool {
+  time < scripted - tolerance or time > scripted + tolerance
+}
+
+spec fn is_right(judgment: Judgment, show: Show, answers: Answers, tolerance: Tolerance) -> Bool {
+  corrected = corrected_time(answers, judgment.cue)
+  show.cues.get(judgment.cue) is some(cue) and match judgment.verdict {
+    :within(time) => corrected == time and not is_further(time, cue.time, tolerance)
+    :flagged(time) => corrected == time and is_further(time, cue.time, tolerance)
+    :unestimated => answers.fit.usable_pulses < 2
+    :no_fire_time => answers.fit.usable_pulses >= 2 and corrected is none
+  }
+}
+
+fn judge_cue(
+  scripted: ShowTime,
+  fired: LocalTime?,
+  estimate: Estimate?,
+  tolerance: Tolerance,
+) -> Verdict {
+  clock = estimate else return :unestimated
+  local = fired else return :no_fire_time
+  corrected = clock.correct(local) else return :no_fire_time
+  if (corrected - scripted).abs() > tolerance { :flagged(corrected) } else { :within(corrected) }
+}
+
+fn judge_module(show: Show, module: Size, answers: Answers, tolerance: Tolerance) -> Finding {
+  claim result.usable_pulses == answers.fit.usable_pulses and result.fault == answers.fault
+
+  // Each of the module's cues is judged once, and no other module's is.
+  claim every position, cue in show.cues {
+    times_judged(result.judgments, position) == if cue.owner == module { 1 } else { 0 }
+  }
+
+  // A cue is flagged exactly when its corrected time is further off than the tolerance.
+  claim every judgment in result.judgments { is_right(judgment, show, answers, tolerance) }
+
+  // With fewer than two usable pulses, the module is unestimated, and so are all of its cues.
+  claim (result.estimate is none) == (answers.fit.usable_pulses < 2)
+  claim if answers.fit.usable_pulses < 2 {
+    every judgment in result.judgments { judgment.verdict is :unestimated }
+  }
+
+  estimate = answers.fit.estimate()
+  var judgments = List<Judgment>()
+  for position, cue in show.cues {
+    invariant every other, listed in show.cues {
+      times_judged(judgments, other)
+        == if other < position and listed.owner == module { 1 } else { 0 }
+    }
+
+    if cue.owner != module { continue }
+    verdict = judge_cue(cue.time, answers.fire_time(position), estimate, tolerance)
+    judgments.push(Judgment { cue: position, verdict })
+  }
+
+  Finding { usable_pulses: answers.fit.usable_pulses, estimate, fault: answers.fault, judgments }
+}
+
+// Takes each module's answers, and returns a finding for each.
+pub fn judge(show: Show, answers: [Answers], tolerance: Tolerance) -> List<Finding> {
+  require answers.size == show.modules.size
+  claim result.size == show.modules.size
+  claim every module, finding in result {
+    identical(finding, judge_module(show, module, answers[module], tolerance))
+  }
+
+  // A show that passes has no module or cue that's unchecked, and no cue that's off.
+  claim if passes(result) {
+    every said in answers { said.fit.usable_pulses >= 2 and said.fault is none }
+  }
+
+  claim if passes(result) {
+    every position, cue in show.cues {
+      corrected_time(answers[cue.owner], position) is some(time)
+        and not is_further(time, cue.time, tolerance)
+    }
+  }
+
+  var findings = List<Finding>()
+  for module, said in answers {
+    invariant findings.size == module
+    invariant every done, finding in findings {
+      identical(finding, judge_module(show, done, answers[done], tolerance))
+    }
+
+    findings.push(judge_module(show, module, said, tolerance))
+  }
+
+  findings
+}
+
+pub fn Finding.passes(self) -> Bool {
+  @estimate is not none
+    and @fault is none
+    and @judgments.all(judgment => judgment.verdict is :within(_))
+}
+
+pub fn passes(findings: [Finding]) -> Bool { findings.all(finding => finding.passes()) }

@@ -1,0 +1,81 @@
+import ./drift { Pulse }
+import ./show { Cue, Module }
+
+// Module 0 has a cue at 2 s and one at 1 s, module 1 has one at 1 s, and module 2 has none.
+fn small_show() -> Show {
+  Show {
+    modules: [Module { name: "a" }, Module { name: "b" }, Module { name: "c" }],
+    cues: [
+      Cue { name: "1", owner: 0, time: 2_000_000 },
+      Cue { name: "1", owner: 1, time: 1_000_000 },
+      Cue { name: "2", owner: 0, time: 1_000_000 },
+    ],
+  }
+}
+
+// The answers of a module whose clock is 5 s ahead and runs at double speed. It fires each cue at
+// the show time that's given.
+fn answers_with(pulses: Size, fired: [(Size, ShowTime)]) -> Answers {
+  var answers = Answers {}
+  for n in 0..pulses {
+    answers.fit.add(Pulse { sent: n * 1000, heard: 5_000_000 + n * 2000 })
+  }
+
+  for (cue, time) in fired { answers.add_fire_time(cue, 5_000_000 + 2 * time) }
+  answers
+}
+
+fn on_time() -> List<Answers> {
+  [
+    answers_with(2, [(0, 2_000_000), (2, 1_000_000)]),
+    answers_with(2, [(1, 1_000_000)]),
+    answers_with(2, []),
+  ]
+}
+
+// Judges the show, in which all is well unless these answers of one module's are at fault.
+fn judge_with(module: Size, said: Answers, tolerance: Tolerance = 10) -> List<Finding> {
+  var answers = on_time()
+  answers[module] = said
+  judge(small_show(), answers, tolerance)
+}
+
+test "each cue is judged for its own module" {
+  findings = judge(small_show(), on_time(), 0)
+  expect findings.map(finding => finding.judgments.map(one => one.cue)) == [[0, 2], [1], []]
+  expect passes(findings)
+}
+
+test "a cue exactly at the tolerance passes, and one a microsecond further is flagged" {
+  tolerance = each(0, 10_000)
+  side = each(-1, 1)
+  edge = 1_000_000 + side * tolerance
+  expect passes(judge_with(1, answers_with(2, [(1, edge)]), tolerance))
+
+  findings = judge_with(1, answers_with(2, [(1, edge + side)]), tolerance)
+  expect findings[1].judgments == [Judgment { cue: 1, verdict: :flagged(edge + side) }]
+  expect not passes(findings)
+}
+
+test "a module with fewer than two pulses is unestimated, even if it would fire on time" {
+  findings = judge_with(1, answers_with(each(0, 1), [(1, 1_000_000)]))
+  expect findings[1].estimate is none
+  expect findings[1].judgments == [Judgment { cue: 1, verdict: :unestimated }]
+  expect not passes(findings)
+}
+
+test "an unestimated module fails the show even if it has no cues" {
+  expect not passes(judge_with(2, answers_with(1, [])))
+}
+
+test "a cue that's fired other than once has no fire time" {
+  findings = judge_with(1, answers_with(2, List.filled(each(0, 2, 3), (1, 1_000_000))))
+  expect findings[1].judgments == [Judgment { cue: 1, verdict: :no_fire_time }]
+  expect not passes(findings)
+}
+
+test "a module with a fault fails the show, though its cues are still judged" {
+  findings = judge_with(1, Answers { ..on_time()[1], fault: :exited(1) })
+  expect findings[1].judgments == [Judgment { cue: 1, verdict: :within(1_000_000) }]
+  expect not passes(findings)
+}
