@@ -1,0 +1,83 @@
+// Runs the show on many modules at once, and collects what they say.
+import ./answers { Answers, Fault }
+import ./broadcast { Broadcast }
+import ./drift { Pulse }
+import ./protocol { Message, Reply }
+import ./show { Hardware, Module }
+
+// `ended` comes once for each module that was started, as its last event. `ready` follows a `full`.
+pub type Event = replied(Reply) | garbled | ready | ended(Fault?)
+
+// The modules, each known by its position in the show.
+pub port Field {
+  // A module that can't be started reports that in its `ended` event.
+  start(module: Size, hardware: Hardware) within forever -> done
+
+  // Never waits, so a module that's stuck holds up no other.
+  send(module: Size, message: Message) -> queued | full | closed
+
+  next_event() within forever -> event(module: Size, Event)
+}
+
+pub type Jobs = Int where it >= 1
+
+// The dry run was stopped before every module had ended.
+pub data Interrupted {}
+
+// Sends the module as much more of the broadcast as it will take. `sent` counts what it has taken.
+fn feed(broadcast: Broadcast, module: Size, edit sent: Size) {
+  while sent < broadcast.size() {
+    if Field.send(module, broadcast.message(module, sent)) is not :queued { return }
+    sent += 1
+  }
+}
+
+// A reply counts only if it's about a pulse that was broadcast, or a cue that the module owns.
+fn record(broadcast: Broadcast, module: Size, edit answers: Answers, reply: Reply) {
+  match reply {
+    :sync(sent, heard) if broadcast.has_pulse(sent) => answers.fit.add(Pulse { sent, heard })
+    :fire(cue, time) if broadcast.cues.get(cue)?.owner == module => answers.add_fire_time(cue, time)
+    else => answers.add_fault(:bad_reply)
+  }
+}
+
+// Runs up to `jobs` modules at a time, and returns each one's answers.
+pub fn rehearse(modules: [Module], broadcast: Broadcast, jobs: Jobs) -> List<Answers> {
+  claim if succeeds { result.size == modules.size }
+
+  // A module is armed before it's sent any cue, and is sent none once it has been told to disarm.
+  claim before Field.send(module, message) {
+    if message is :cue(_, _, _) {
+      Field.send(module, :arm(module)) returned :queued and Field.send(module, :disarm) never called
+    }
+  }
+
+  var answers = List.filled(modules.size, Answers {}), sent = List.filled(modules.size, Size(0))
+  var started = 0, ended = 0
+  while ended < modules.size {
+    invariant every module, count in sent {
+      (count == 0 or Field.send(module, :arm(module)) returned :queued)
+        and (count >= broadcast.size() - 1 or Field.send(module, :disarm) never called)
+    }
+
+    if started < modules.size and started - ended < jobs {
+      :done = Field.start(started, modules[started].hardware) else fail Interrupted {}
+      feed(broadcast, started, edit sent[started])
+      started += 1
+      continue
+    }
+
+    :event(module, event) = Field.next_event() else fail Interrupted {}
+    match event {
+      :replied(reply) => record(broadcast, module, edit answers[module], reply)
+      :garbled => answers[module].add_fault(:bad_reply)
+      :ready => feed(broadcast, module, edit sent[module])
+      :ended(fault) => {
+        if fault is some(cause) { answers[module].add_fault(cause) }
+        ended += 1
+      }
+    }
+  }
+
+  answers
+}

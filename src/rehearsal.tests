@@ -1,0 +1,125 @@
+import random
+import ./show { Cue }
+import ./simulator { Simulator }
+import ./units { Millis }
+
+type FakeModule {
+  number: Size,
+  simulator: Simulator,
+  inbox: List<Message> = [],
+  events: Deque<Event> = Deque(),
+}
+
+// Runs the simulators in this process. Each has room for only a few messages, and they take turns
+// at random.
+type FakeField {
+  room: Size = 2,
+  rng: random.Rng = random.new(0),
+  running: List<FakeModule> = [],
+  most_running: Size = 0,
+}
+
+FakeField is Field {
+  fn start(edit self, module: Size, hardware: Hardware) -> Field.start {
+    @running.push(FakeModule { number: module, simulator: Simulator(hardware) })
+    @most_running = max(@most_running, @running.size)
+    :done
+  }
+
+  fn send(edit self, module: Size, message: Message) -> Field.send {
+    edit fake = @running.first_where(fake => fake.number == module) else return :closed
+    if fake.inbox.size >= @room { return :full }
+    fake.inbox.push(message)
+    :queued
+  }
+
+  fn next_event(edit self) -> Field.next_event {
+    at = @rng.below(@running.size)
+    module = @running[at].number
+    event = @running[at].next_event()
+    if event is :ended(_) { _ = @running.remove(at) }
+    :event(module, event)
+  }
+}
+
+fn FakeModule.next_event(edit self) -> Event {
+  if @events.is_empty() {
+    for message in replace(edit @inbox, []) {
+      replies = @simulator.receive(message) catch _ { panic("a message came out of order") }
+      for reply in replies { @events.push_back(:replied(reply)) }
+    }
+
+    @events.push_back(if @simulator.is_disarmed() { :ended(none) } else { :ready })
+  }
+
+  @events.pop_front() else panic("an event was just added")
+}
+
+type Few = Int where 1 <= it <= 4
+
+// Each module's clock is as many milliseconds ahead as its number.
+fn four_modules() -> List<Module> {
+  List.filled_by(4, n => Module { name: "{n}", hardware: Hardware { offset_ms: Millis(n) } })
+}
+
+test "each module is armed before any cue reaches it, and gets none after it's disarmed" (
+  script: [(Few, u8)],
+  room: Few,
+  jobs: Few,
+  seed: u8,
+) with Field = FakeField { room, rng: random.new(seed) } {
+  cues = script.map(((owner, time)) => Cue { name: "", owner: owner - 1, time })
+  _ = rehearse(four_modules(), Broadcast(cues, 50), jobs)
+
+  expect before Field.send(module, message) {
+    message is not :cue(_, _, _) or Field.send(module, :arm(module)) returned :queued
+  }
+
+  expect before Field.send(module, message) {
+    message is not :cue(_, _, _) or Field.send(module, :disarm) never called
+  }
+
+  // Those would hold of a run that sent nothing.
+  for module in 0..4 {
+    expect Field.send(module, :disarm) returned :queued
+    for position, cue in cues {
+      expect Field.send(module, :cue(position, cue.owner, cue.time)) returned :queued
+    }
+  }
+}
+
+test "modules run side by side, and each one's answers are kept apart" (
+  script: [(Few, u8)],
+  room: Few,
+  jobs: Few,
+  seed: u8,
+) with Field = FakeField { room, rng: random.new(seed) } {
+  cues = script.map(((owner, time)) => Cue { name: "", owner: owner - 1, time })
+  broadcast = Broadcast(cues, 50)
+  answers = rehearse(four_modules(), broadcast, jobs)
+
+  expect Field.most_running == jobs and Field.start.calls.size == 4
+  for module, said in answers {
+    expect said.fault is none and said.fit.usable_pulses == broadcast.pulses()
+    for position, cue in cues {
+      expect said.fire_time(position)
+        == if cue.owner == module { cue.time + 1000 * module } else { none }
+    }
+  }
+}
+
+test "a reply about another module's cue, or about nothing that was sent, is a fault"
+    with Field = FakeField {} {
+  cues = [Cue { name: "", owner: 1, time: 5 }]
+  Field.next_event.answer_next(
+    :event(0, each(:garbled, :replied(:fire(0, 5)), :replied(:fire(1, 5)), :replied(:sync(7, 7))))
+  )
+  answers = rehearse(four_modules(), Broadcast(cues, 50), 4)
+  expect answers.map(said => said.fault) == [:bad_reply, none, none, none]
+  expect answers[0].fit.usable_pulses == 2 and answers[0].fire_times.is_empty()
+}
+
+test "an interrupted run gives no answers" with Field = FakeField {} {
+  Field.next_event.answer_next(:canceled)
+  expect rehearse(four_modules(), Broadcast([], 50), 4) fails Interrupted {}
+}
