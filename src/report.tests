@@ -1,0 +1,66 @@
+import ./answers { Answers }
+import ./drift { Pulse }
+import ./show { Cue, Module }
+import ./units { LocalTime }
+
+// The answers of a module whose clock read these times at 0 s and 1 s.
+fn answers_with(heard: [LocalTime], fired: [(Size, LocalTime)], fault: Fault? = none) -> Answers {
+  var answers = Answers { fault }
+  for n, time in heard { answers.fit.add(Pulse { sent: n * 1_000_000, heard: time }) }
+  for (cue, time) in fired { answers.add_fire_time(cue, time) }
+  answers
+}
+
+// Makes a show whose cues are all at 0.5 s and have these owners, and reports on it.
+fn report_on(names: [Text], owners: [Size], answers: [Answers]) -> Text {
+  show = Show {
+    modules: names.map(name => Module { name }),
+    cues: List.filled_by(owners.size, n => Cue { name: "q{n}", owner: owners[n], time: 500_000 }),
+  }
+
+  report(show, judge.judge(show, answers, 2500), 2, 2500)
+}
+
+test "a show that passes lists no cues" {
+  expect report_on(["a"], [0], [answers_with([0, 1_000_000], [(0, 500_000)])]) == """
+    MODULE  PULSES  OFFSET (ms)  DRIFT (ppm)  CUES  RESULT
+    a          2/2        0.000          0.0     1  within tolerance
+
+    PASS: 1 cue within 2.5 ms, 0 flagged, 0 not checked. 1 of 1 module passed.
+
+    """
+}
+
+test "cues that are flagged or weren't checked are listed by module" {
+  answers = [
+    answers_with([-1000, 999_000], [(1, 496_000), (3, 499_000)]),
+    answers_with([0, 1_000_100], [(0, 510_051)], :timed_out),
+    answers_with([0], [(4, 500_000)]),
+  ]
+
+  expect report_on(["a", "b", "c"], [1, 0, 1, 0, 2], answers) == """
+    MODULE  PULSES  OFFSET (ms)  DRIFT (ppm)  CUES  RESULT
+    a          2/2       -1.000          0.0     2  1 flagged
+    b          2/2        0.000       +100.0     2  1 flagged, 1 not checked, timed out
+    c          1/2            -            -     1  unestimated
+
+    Flagged:
+    MODULE  CUE  SCRIPTED (s)  CORRECTED (s)  ERROR (ms)
+    a       q1       0.500000       0.497000      -3.000
+    b       q0       0.500000       0.510000     +10.000
+
+    Not checked:
+    MODULE  CUE  SCRIPTED (s)  REASON
+    b       q2       0.500000  no usable fire time
+    c       q4       0.500000  module unestimated
+
+    FAIL: 1 cue within 2.5 ms, 2 flagged, 2 not checked. 0 of 3 modules passed.
+
+    """
+}
+
+test "a name can't add a line to the report" {
+  expect report_on(["a\nPASS"], [0], [Answers {}]).lines().all(line => not line.starts_with("PASS"))
+}
+
+expect signed("-0.0") == "0.0" and signed("-0.1") == "-0.1" and signed("0.1") == "+0.1"
