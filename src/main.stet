@@ -1,18 +1,34 @@
-// dryrun check SCRIPT FIELD
+// dryrun check SCRIPT FIELD [OPTIONS]
 // dryrun module [HARDWARE OPTIONS]
 import cli
 import io
 import system
+import ./broadcast { Broadcast }
+import ./judge
+import ./processes { Processes }
 import ./protocol
+import ./rehearsal { Field, Jobs }
+import ./report
 import ./show { Hardware, Show }
 import ./simulator { Simulator }
+import ./units { max_micros }
 
 // Checks that a fireworks show's firing modules will fire on cue.
 type Command =
-  | check(script: cli.File, field: cli.File)  // run the show on simulated modules
+  | check(script: cli.File, field: cli.File, Options)  // run the show on simulated modules
   | module(Hardware)  // act as one simulated module, on standard input and output
 
 Command is cli.Cli
+
+data Options is cli.Cli {
+  tolerance: Duration = 10ms,  // how far from its scripted time a cue may fire
+  sync_every: Duration = 1s,   // the show time between sync pulses
+  jobs: Jobs = 64,             // how many modules to run at once
+  timeout: Duration = 60s,     // how long a module's process may take
+}
+  where tolerance >= 0s, "--tolerance can't be negative",
+    1 <= sync_every.micros() <= max_micros, "--sync-every must be from 1us to 1000000000s",
+    timeout > 0s, "--timeout must be more than 0s"
 
 // Why the input can't be used, in words for the user.
 data BadInput { message: Text }
@@ -34,10 +50,22 @@ fn report_error(exit_code: u8, message: Str) -> u8 {
   io.report(exit_code, "dryrun: {system.unquoted_line(message)}")
 }
 
-fn check(script: cli.File, field: cli.File) -> u8 {
+fn check(script: cli.File, field: cli.File, options: Options) -> u8 {
   planned = read_show(script, field) catch e { return report_error(2, e.message) }
-  Console.print("{planned.cues.size.with_noun("cue", "cues")} to check")
-  0
+  broadcast = Broadcast(planned.cues, options.sync_every.micros())
+  answers = with Field = Processes(options.timeout) {
+    rehearsal.rehearse(planned.modules, broadcast, options.jobs) catch _ {
+      return report_error(3, "the dry run was interrupted")
+    }
+  }
+
+  tolerance = options.tolerance.micros()
+  findings = judge.judge(planned, answers, tolerance)
+  io.write_stdout(report.report(planned, findings, broadcast.pulses(), tolerance)) catch e {
+    return report_error(3, "the report is incomplete: {e.unquoted()}")
+  }
+
+  if judge.passes(findings) { 0 } else { 1 }
 }
 
 fn simulate_module(hardware: Hardware) {
@@ -65,7 +93,7 @@ fn run_module(hardware: Hardware) -> u8 {
 fn main() -> u8 {
   command = cli.read<Command>("dryrun") catch e { return cli.report(e) }
   match command {
-    :check(script, field) => check(script, field)
+    :check(script, field, options) => check(script, field, options)
     :module(hardware) => run_module(hardware)
   }
 }

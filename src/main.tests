@@ -1,15 +1,123 @@
 // These tests run the real main on a simulated machine.
+import exec { Script }
 import server/scenarios { CommandResult, run_command }
 
 fn with_files(script: Str, field: Str, scene: fn()) {
-  scenarios.run(main, autostart: false, files: [("script", script), ("field", field)], scene)
+  files: [(Str, [u8])] = [("script", script), ("field", field)]
+  scenarios.run(main, autostart: false, files: files, other_programs: _ => main(), scene)
 }
 
 const one_cue: Str = "cue,module,time_s\n1,north,1.5\n"
 
-test "a show is read" with scenarios {
+test "a module that's far out and drifting passes once it's corrected" with scenarios {
+  with_files(one_cue, "module,offset_ms,drift_ppm\nnorth,-60000,200\n", () => {
+    expect run_command("check script field") == CommandResult {
+      stdout: """
+        MODULE  PULSES  OFFSET (ms)  DRIFT (ppm)  CUES  RESULT
+        north      3/3   -60000.000       +200.0     1  within tolerance
+
+        PASS: 1 cue within 10 ms, 0 flagged, 0 not checked. 1 of 1 module passed.
+
+        """,
+    }
+  })
+}
+
+test "each process is sent its arming message, the script, the pulses and a disarm" with scenarios {
+  with_files("{one_cue}1,south,0.25\n", "module\nnorth\nsouth\n", () => {
+    for _ in 0..2 {
+      Exec.register_once("/proc/self/exe", Script { steps: [:read_to_end] })
+    }
+
+    expect run_command("check script field --sync-every 2s").exit_code == 1
+    expect Exec.calls.size == 2
+    for module in 0..2 {
+      expect Exec.stdin_of(module)
+        == "arm {module}\ncue 0 0 1500000\ncue 1 1 250000\nsync 0\nsync 2000000\ndisarm\n"
+    }
+  })
+}
+
+type Few = Int where 0 <= it <= 3
+
+// Returns the first two words of each row in a section of the report.
+fn listed(output: Str, title: Str) -> List<Text> {
+  (_, some(rest)) = output.cut_text("\n{title}:\n") else return []
+  rest.cut_text("\n\n").0.lines()[1..].map(row => row.words().list()[..2].join(" "))
+}
+
+// Without drift or jitter, a cue is late by its module's delay, whatever the module's offset.
+test "matches a simple model" (
+  modules: [(i16, Few, Few); 4],
+  cues: [(Few, Few); 6],
+  tolerance: Few,
+  jobs: Few,
+) with scenarios {
+  var field = "module,offset_ms,delay_ms,deaf_from_s\n", script = "cue,module,time_s\n"
+  var flagged = List<Text>(), unchecked = List<Text>()
+  for cue, (owner, time) in cues { script += "q{cue},m{owner},{time}\n" }
+  for module, (offset, delay, deaf_from) in modules {
+    field += "m{module},{offset},{delay},{deaf_from}\n"
+    for cue, (owner, _) in cues {
+      if owner != module { continue }
+      if deaf_from < 2 {
+        unchecked.push("m{module} q{cue}")
+      } else if delay > tolerance {
+        flagged.push("m{module} q{cue}")
+      }
+    }
+  }
+
+  passes = flagged.is_empty() and modules.all(module => module.2 >= 2)
+  with_files(script, field, () => {
+    run = run_command("check script field --tolerance {tolerance}ms --jobs {jobs + 1}")
+    expect listed(run.stdout, "Flagged") == flagged
+    expect listed(run.stdout, "Not checked") == unchecked
+    expect run.exit_code == if passes { 0 } else { 1 }
+  })
+}
+
+const pulses: Text = "sync 0 0\nsync 1000000 1000000\n"
+
+test "a process that goes wrong fails the show, and the others are still checked" with scenarios {
+  (script, outcome) = each(
+    (Script { runnable: false }, "unestimated, couldn't be started (not a program)"),
+    (Script { steps: [:stdout(pulses), :sleep(1h)] }, "1 not checked, timed out"),
+    (Script { steps: [:stdout("{pulses}fire 0 1500000\n")], code: 101 }, "exited with code 101"),
+    (Script { steps: [:stdout("{pulses}fire 0 1500000\nhello\n")] }, "gave a bad reply"),
+    (Script { steps: [:stdout("{pulses}fire 0 15")] }, "1 not checked, gave a bad reply"),
+    (Script { steps: [:stdout("sync 0 0\nsync 0 5\nfire 0 1500000\n")] }, "unestimated"),
+  )
+
+  with_files("{one_cue}2,south,1\n", "module,loss_percent\nnorth,7\nsouth,0\n", () => {
+    Exec.register("/proc/self/exe", script, ["--loss-percent=7"])
+    run = run_command("check script field --timeout 5s")
+    expect run.exit_code == 1
+    expect run.stdout.lines()[1].ends_with("1  {outcome}")
+    expect run.stdout.lines()[2].ends_with("1  within tolerance")
+  })
+}
+
+test "a reply may arrive in pieces" with scenarios {
   with_files(one_cue, "module\nnorth\n", () => {
-    expect run_command("check script field") == CommandResult { stdout: "1 cue to check\n" }
+    steps: List<exec.ScriptStep> = [
+      :stdout("{pulses}fire 0 15"),
+      :sleep(1s),
+      :stdout("00"),
+      :sleep(1s),
+      :stdout("000\n"),
+    ]
+    Exec.register("/proc/self/exe", Script { steps })
+    expect run_command("check script field --tolerance 0s").exit_code == 0
+  })
+}
+
+test "an option that's out of range starts no module" with scenarios {
+  option = each("--tolerance=-1us", "--sync-every=0s", "--jobs=0", "--timeout=0s")
+  with_files(one_cue, "module\nnorth\n", () => {
+    run = run_command("check script field {option}")
+    expect run.exit_code == 2 and run.stderr.contains(option.cut('=').0)
+    expect Exec.calls.is_empty()
   })
 }
 
