@@ -88,9 +88,9 @@ pub fn report(show: Show, findings: [Finding], pulses_sent: Size, tolerance: Tol
   ])
   text += section("Not checked", ["REASON"], unchecked, [:left, :left, :right])
   text += if judge.passes(findings) { "\nPASS: " } else { "\nFAIL: " }
-  text += "{within.with_noun("cue", "cues")} within {limit} ms, {flagged.size} flagged, "
-  text += "{unchecked.size} not checked. "
-  text += "{findings.count(finding => finding.passes())} of "
+  text += "{within.with_noun("cue", "cues")} within {limit} ms, {flagged.size.with_commas()} flagged, "
+  text += "{unchecked.size.with_commas()} not checked. "
+  text += "{findings.count(finding => finding.passes()).with_commas()} of "
   text += "{findings.size.with_noun("module", "modules")} passed.\n"
   text
 }

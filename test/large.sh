@@ -1,0 +1,33 @@
+#!/bin/sh
+# Runs the built program, $PROGRAM, on shows that are far larger than a pipe's buffer.
+set -eu
+
+# An hour's show of 20,000 cues on 1,000 modules, of which every tenth is slow to fire.
+awk 'BEGIN {
+  print "module,offset_ms,drift_ppm,jitter_ms,loss_percent,delay_ms"
+  for (m = 0; m < 1000; m++) printf "m%d,%d,%d,0.3,10,%d\n", m, m * 7, m % 200 - 100, m % 10 ? 1 : 15
+}' > field.csv
+awk 'BEGIN {
+  print "cue,module,time_s"
+  for (c = 0; c < 20000; c++) printf "q%d,m%d,%.2f\n", c, c % 1000, 10 + c * 0.18
+}' > script.csv
+
+code=0
+"$PROGRAM" check script.csv field.csv > out || code=$?
+[ "$code" = 1 ]
+tail -n 1 out > summary
+echo 'FAIL: 18,000 cues within 10 ms, 2,000 flagged, 0 not checked. 900 of 1,000 modules passed.' |
+  diff - summary
+[ "$(grep -cE '^m[0-9]*0 +q' out)" = 2000 ]
+
+# The latest cue that a script can hold, on the most extreme clocks.
+printf 'cue,module,time_s\n1,fast,1000000000\n1,slow,1000000000\n' > script.csv
+printf 'module,offset_ms,drift_ppm\nfast,1000000000000,1000000\nslow,-1000000000000,-500000\n' > field.csv
+"$PROGRAM" check script.csv field.csv --sync-every 1000s --tolerance 1ms > out
+grep -q '^PASS: 2 cues' out
+
+# With a pulse every microsecond, that would never end, so the modules are stopped.
+code=0
+"$PROGRAM" check script.csv field.csv --sync-every 1us --timeout 200ms > out || code=$?
+[ "$code" = 1 ]
+[ "$(grep -c 'timed out$' out)" = 2 ]
