@@ -17,3 +17,27 @@
 5. A cue is flagged exactly when its corrected fire time is further from the scripted time than the
    tolerance.
 6. A show is never passed if any of its cues or modules couldn't be checked.
+
+## Other rules
+- A pulse is usable if it's one of the show's, and is later on both clocks than the module's last
+  usable pulse. So a repeat or a stopped clock doesn't count. Jitter of more than half the time
+  between pulses loses pulses that way, and can skew the offset by up to the jitter.
+- The estimate is the least-squares line through the usable pulses, and corrected times are rounded
+  to the microsecond before they're judged. A cue exactly at the tolerance passes.
+- Pulses start at 0 and end with the first one after the last cue.
+- Every module gets the whole script, and fires only its own cues. One that has heard no pulse
+  fires when its own clock reads the scripted time.
+- A cue is "not checked", and not "flagged", if its module is unestimated, gave no fire time for it
+  or more than one, or gave one that corrects to over 100,000 years away.
+- A module has a fault if it can't be started, crashes, times out, sends a line that's unreadable or
+  cut short, fires a cue twice, or answers for a pulse or a cue that isn't its to answer. Its other
+  answers are still judged, and so are the other modules, but the show fails.
+- A module with no cues is still run, and fails the show if it's unestimated or has a fault.
+- Modules are listed in the field's order, and each one's cues in the script's order.
+- Jitter and loss are random, but the same files and options give the same report. A module's luck
+  depends on its position in the field.
+- Files are refused if the script is empty, a cue's module isn't in the field, a module is listed
+  twice, a module has two cues of one name, or the field has an unknown column or an empty cell
+  outside `deaf_from_s`. Two modules may use the same cue name.
+- Times are exact to the microsecond and go up to a billion seconds, and drift up to a million ppm
+  either way. A number that's finer or larger is refused, and never rounded.
