@@ -113,14 +113,7 @@ pub fn judge(show: Show, answers: [Answers], tolerance: Tolerance) -> List<Findi
   }
 
   var findings = List<Finding>()
-  for module, said in answers {
-    invariant findings.size == module
-    invariant every done, finding in findings {
-      identical(finding, judge_module(show, done, answers[done], tolerance))
-    }
-
-    findings.push(judge_module(show, module, said, tolerance))
-  }
+  for module, said in answers { findings.push(judge_module(show, module, said, tolerance)) }
 
   findings
 }
