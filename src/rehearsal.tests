@@ -62,8 +62,11 @@ fn four_modules() -> List<Module> {
   List.filled_by(4, n => Module { name: "{n}", hardware: Hardware { offset_ms: Millis(n) } })
 }
 
+// Each `expect before` looks back from every call, so its cost grows as the square of the script.
+type ShortScript = List<(Few, u8)> where it.size <= 12
+
 test "each module is armed before any cue reaches it, and gets none after it's disarmed" (
-  script: [(Few, u8)],
+  script: ShortScript,
   room: Few,
   jobs: Few,
   seed: u8,
