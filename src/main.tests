@@ -86,6 +86,8 @@ test "a process that goes wrong fails the show, and the others are still checked
     (Script { steps: [:stdout("{pulses}fire 0 1500000\n")], code: 101 }, "exited with code 101"),
     (Script { steps: [:stdout("{pulses}fire 0 1500000\nhello\n")] }, "gave a bad reply"),
     (Script { steps: [:stdout("{pulses}fire 0 15")] }, "1 not checked, gave a bad reply"),
+    (Script { steps: [:stdout("{pulses}fire 0 1500000\nf")] }, "gave a bad reply"),
+    (Script { steps: [:stdout("{pulses}fire 0 1500000\n"), :sleep(1h)] }, "timed out"),
     (Script { steps: [:stdout("sync 0 0\nsync 0 5\nfire 0 1500000\n")] }, "unestimated"),
   )
 
@@ -94,6 +96,28 @@ test "a process that goes wrong fails the show, and the others are still checked
     run = run_command("check script field --timeout 5s")
     expect run.exit_code == 1
     expect run.stdout.lines()[1].ends_with("1  {outcome}")
+    expect run.stdout.lines()[2].ends_with("1  within tolerance")
+  })
+}
+
+test "a module that's killed by a signal fails the show, though its answers were good"
+    with scenarios {
+  with_files(one_cue, "module\nnorth\n", () => {
+    Exec.wait.answer_next(:killed(9))
+    run = run_command("check script field")
+    expect run.exit_code == 1
+    expect run.stdout.lines()[1].ends_with("1  was killed by signal 9")
+    expect run.stdout.contains("FAIL: 1 cue within 10 ms, 0 flagged, 0 not checked. 0 of 1 module")
+  })
+}
+
+test "a module that the system refuses to start is reported with the reason" with scenarios {
+  with_files("{one_cue}2,south,1\n", "module\nnorth\nsouth\n", () => {
+    Exec.spawn.answer_next(:failed(:too_many))
+    run = run_command("check script field")
+    expect run.exit_code == 1
+    expect run.stdout.lines()[1]
+      .ends_with("1  unestimated, couldn't be started (too many files are open)")
     expect run.stdout.lines()[2].ends_with("1  within tolerance")
   })
 }

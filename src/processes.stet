@@ -3,7 +3,7 @@ import children { Children }
 import exec
 import tasks
 import ./answers { Fault }
-import ./protocol { Message }
+import ./protocol { Message, Reply }
 import ./rehearsal { Event, Field }
 import ./show { Hardware }
 
@@ -13,8 +13,8 @@ const max_queued_bytes = 64 << 10
 pub type Processes {
   timeout: Duration,
   children: Children<Size>,
-  unread: Map<Size, List<u8>> = Map(),  // The start of each module's next line.
-  events: Deque<(Size, Event)> = Deque(),
+  unread: Map<Size, List<u8>> = Map(),       // The start of each module's next line.
+  replies: Deque<(Size, Reply?)> = Deque(),  // A none stands for a line that's unreadable.
 }
 
 // A module is killed if it's still running `timeout` after it started.
@@ -38,6 +38,8 @@ fn module_command(hardware: Hardware) -> Command {
 }
 
 fn fault_of(status: exec.ExitStatus) -> Fault? {
+  claim (result is none) == (status is :exited(0))
+
   match status {
     :exited(0) => none
     :exited(code) => :exited(code)
@@ -54,21 +56,15 @@ fn Processes.read_output(edit self, module: Size, bytes: [u8]) {
   edit unread = @unread.get_or_insert(module, [])
   unread.extend(bytes)
   end = unread.find_last('\n') else return
-  for line in unread[..end].split('\n') {
-    event: Event = if protocol.parse_reply(line) is some(reply) {
-      :replied(reply)
-    } else {
-      :garbled
-    }
-
-    @events.push_back((module, event))
-  }
-
+  for line in unread[..end].split('\n') { @replies.push_back((module, protocol.parse_reply(line))) }
   unread.remove_range(0, end + 1)
 }
 
 // A last line with no ending is never read, since its time may have lost some digits.
 fn Processes.finish(edit self, module: Size, status: exec.ExitStatus) -> Event {
+  spec ends_mid_line = (old @unread).get(module) is some(bytes) and not bytes.is_empty()
+  claim result is :ended(fault) and (fault is none) == (status is :exited(0) and not ends_mid_line)
+
   is_cut_short = @unread.swap_remove(module) is some(rest) and not rest.is_empty()
   :ended(fault_of(status) else if is_cut_short { :bad_reply } else { none })
 }
@@ -88,6 +84,14 @@ pub Processes is Field {
   }
 
   fn send(edit self, module: Size, message: Message) -> Field.send {
+    // A message that's reported as queued was queued, once, for that module's process.
+    claim before Children<Size>.send(_, child, bytes) {
+      child == module and bytes == message.line().bytes
+    }
+
+    claim Children<Size>.send.calls.size == 1
+    claim (result is :queued) == (Children<Size>.send returned :queued)
+
     match @children.send(module, message.line()) {
       :queued => {
         if message is :disarm { @children.close(module) }
@@ -99,8 +103,18 @@ pub Processes is Field {
   }
 
   fn next_event(edit self) -> Field.next_event {
+    // A module ends without a fault only if its own process exited with 0.
+    claim if result is :event(module, :ended(none)) {
+      last Children<Size>.next returned some(:exited(child, outcome))
+        and child == module
+        and outcome.status is :exited(0)
+    }
+
     loop {
-      if @events.pop_front() is some((module, event)) { return :event(module, event) }
+      if @replies.pop_front() is some((module, line)) {
+        return :event(module, if line is some(reply) { :replied(reply) } else { :garbled })
+      }
+
       match take @children.next() {
         some(:output(module, bytes)) => @read_output(module, bytes)
         some(:error(_, _)) => panic("a module's errors aren't piped")
