@@ -24,6 +24,13 @@ pub type Jobs = Int where it >= 1
 // The dry run was stopped before every module had ended.
 pub data Interrupted {}
 
+// Whether the broadcast's first `count` messages have all been queued for the module.
+spec fn has_taken(broadcast: Broadcast, module: Size, count: Int) -> Bool {
+  count <= broadcast.size() and every position in 0..count {
+    Field.send(module, broadcast.message(module, position)) returned :queued
+  }
+}
+
 // Sends the module as much more of the broadcast as it will take. `sent` counts what it has taken.
 fn feed(broadcast: Broadcast, module: Size, edit sent: Size) {
   while sent < broadcast.size() {
@@ -52,17 +59,45 @@ pub fn rehearse(modules: [Module], broadcast: Broadcast, jobs: Jobs) -> List<Ans
     }
   }
 
+  // Each module is started once, with its own hardware.
+  claim before Field.start(module, hardware) {
+    modules.get(module)?.hardware == hardware and Field.start(module) never called
+  }
+
+  claim if succeeds {
+    every module in 0..modules.size { Field.start(module) returned :done }
+  }
+
+  // It's sent nothing but the broadcast, in order and with nothing left out.
+  claim before Field.send(module, message) {
+    any position in 0..broadcast.size() {
+      message == broadcast.message(module, position) and has_taken(broadcast, module, position)
+    }
+  }
+
+  claim before Field.send(module, message) {
+    if message is :disarm {
+      every position, cue in broadcast.cues {
+        Field.send(module, :cue(position, cue.owner, cue.time)) returned :queued
+      }
+    }
+  }
+
   var answers = List.filled(modules.size, Answers {}), sent = List.filled(modules.size, Size(0))
-  var started = 0, ended = 0
-  while ended < modules.size {
+  var started = 0, running = Set<Size>()
+  while started < modules.size or not running.is_empty() {
+    invariant every module in 0..started { Field.start(module) returned :done }
+    invariant every Field.start(module, _) returned _ { module < started }
+    invariant every module, count in sent { has_taken(broadcast, module, count) }
     invariant every module, count in sent {
       (count == 0 or Field.send(module, :arm(module)) returned :queued)
         and (count >= broadcast.size() - 1 or Field.send(module, :disarm) never called)
     }
 
-    if started < modules.size and started - ended < jobs {
+    if started < modules.size and running.size < jobs {
       :done = Field.start(started, modules[started].hardware) else fail Interrupted {}
       feed(broadcast, started, edit sent[started])
+      running.add(started)
       started += 1
       continue
     }
@@ -74,7 +109,7 @@ pub fn rehearse(modules: [Module], broadcast: Broadcast, jobs: Jobs) -> List<Ans
       :ready => feed(broadcast, module, edit sent[module])
       :ended(fault) => {
         if fault is some(cause) { answers[module].add_fault(cause) }
-        ended += 1
+        _ = running.swap_remove(module)
       }
     }
   }

@@ -123,6 +123,11 @@ test "a reply about another module's cue, or about nothing that was sent, is a f
 }
 
 test "an interrupted run gives no answers" with Field = FakeField {} {
-  Field.next_event.answer_next(:canceled)
+  if each(true, false) {
+    Field.start.answer_next(:canceled)
+  } else {
+    Field.next_event.answer_next(:canceled)
+  }
+
   expect rehearse(four_modules(), Broadcast([], 50), 4) fails Interrupted {}
 }
