@@ -13,7 +13,11 @@ pub data Answers {
 }
 
 // Returns the local time at which the module would fire the cue, if it gave exactly one.
-pub fn Answers.fire_time(self, cue: Size) -> LocalTime? { try @fire_times.get(cue) }
+pub fn Answers.fire_time(self, cue: Size) -> LocalTime? {
+  claim if @fire_times.has(cue) { result == @fire_times[cue] } else { result is none }
+
+  try @fire_times.get(cue)
+}
 
 pub fn Answers.add_fire_time(edit self, cue: Size, time: LocalTime) {
   if @fire_times.has(cue) {
@@ -26,5 +30,7 @@ pub fn Answers.add_fire_time(edit self, cue: Size, time: LocalTime) {
 
 // The first fault is kept, since it may have caused the others.
 pub fn Answers.add_fault(edit self, fault: Fault) {
+  claim @fault == ((old @fault) else fault)
+
   if @fault is none { @fault = fault }
 }

@@ -14,7 +14,9 @@ pub type Fit {
   line: Line = Line { first: Pulse { sent: 0, heard: 0 } },
   sum_of_squares: F64 = 0.0,
   sum_of_products: F64 = 0.0,
+  pub readonly pulses: ProofOnly<List<Pulse>> = proof_only([]),  // Those that are in the sums.
 }
+  claim @usable_pulses == @pulses.size and @latest == @pulses.last()
 
 // `rate` is the time that passes on the module's clock in a unit of show time.
 pub type Estimate { line: Line, rate: F64 }
@@ -34,6 +36,12 @@ pub fn Fit.add(edit self, pulse: Pulse) {
     @usable_pulses == old @usable_pulses + 1 and @latest == pulse
   }
 
+  claim if @usable_pulses == old @usable_pulses {
+    identical(self, old self)
+  } else {
+    @pulses == old @pulses + [pulse]
+  }
+
   if @latest is some(last) {
     if pulse.sent <= last.sent or pulse.heard <= last.heard { return }
   } else {
@@ -42,6 +50,7 @@ pub fn Fit.add(edit self, pulse: Pulse) {
 
   @latest = pulse
   @usable_pulses += 1
+  @pulses = proof_only(@pulses + [pulse])
 
   sent = F64(pulse.sent - @line.first.sent)
   heard = F64(pulse.heard - @line.first.heard)

@@ -4,6 +4,7 @@ import ./broadcast { Broadcast }
 import ./drift { Pulse }
 import ./protocol { Message, Reply }
 import ./show { Hardware, Module }
+import ./transcript { events_of, is_faithful }
 
 // `ended` comes once for each module that was started, as its last event. `ready` follows a `full`.
 pub type Event = replied(Reply) | garbled | ready | ended(Fault?)
@@ -40,11 +41,21 @@ fn feed(broadcast: Broadcast, module: Size, edit sent: Size) {
 }
 
 // A reply counts only if it's about a pulse that was broadcast, or a cue that the module owns.
-fn record(broadcast: Broadcast, module: Size, edit answers: Answers, reply: Reply) {
-  match reply {
-    :sync(sent, heard) if broadcast.has_pulse(sent) => answers.fit.add(Pulse { sent, heard })
-    :fire(cue, time) if broadcast.cues.get(cue)?.owner == module => answers.add_fire_time(cue, time)
-    else => answers.add_fault(:bad_reply)
+fn record(broadcast: Broadcast, module: Size, edit answers: Answers, event: Event) {
+  claim every events: [Event] {
+    if is_faithful(old answers, events, broadcast, module) {
+      is_faithful(answers, events + [event], broadcast, module)
+    }
+  }
+
+  match event {
+    :replied(:sync(sent, heard)) if broadcast.has_pulse(sent) =>
+      answers.fit.add(Pulse { sent, heard })
+    :replied(:fire(cue, time)) if broadcast.cues.get(cue)?.owner == module =>
+      answers.add_fire_time(cue, time)
+    :replied(_) | :garbled => answers.add_fault(:bad_reply)
+    :ended(some(fault)) => answers.add_fault(fault)
+    :ready | :ended(none) => {}
   }
 }
 
@@ -75,6 +86,7 @@ pub fn rehearse(modules: [Module], broadcast: Broadcast, jobs: Jobs) -> List<Ans
     }
   }
 
+  // So no module is disarmed while a cue is still to be sent.
   claim before Field.send(module, message) {
     if message is :disarm {
       every position, cue in broadcast.cues {
@@ -83,9 +95,26 @@ pub fn rehearse(modules: [Module], broadcast: Broadcast, jobs: Jobs) -> List<Ans
     }
   }
 
+  // Each module is heard to its end, and its answers hold just what it said itself.
+  claim if succeeds {
+    every module, said in result {
+      events = events_of(Field.next_event.calls, module)
+      is_faithful(said, events, broadcast, module) and events.any(event => event is :ended(_))
+    }
+  }
+
   var answers = List.filled(modules.size, Answers {}), sent = List.filled(modules.size, Size(0))
   var started = 0, running = Set<Size>()
   while started < modules.size or not running.is_empty() {
+    invariant every module, said in answers {
+      is_faithful(said, events_of(Field.next_event.calls, module), broadcast, module)
+    }
+
+    invariant every module in 0..started {
+      running.has(module)
+        or events_of(Field.next_event.calls, module).any(event => event is :ended(_))
+    }
+
     invariant every module in 0..started { Field.start(module) returned :done }
     invariant every Field.start(module, _) returned _ { module < started }
     invariant every module, count in sent { has_taken(broadcast, module, count) }
@@ -102,15 +131,24 @@ pub fn rehearse(modules: [Module], broadcast: Broadcast, jobs: Jobs) -> List<Ans
       continue
     }
 
+    spec earlier = Field.next_event.calls
     :event(module, event) = Field.next_event() else fail Interrupted {}
+
+    // The event extends this module's transcript, and no other's.
+    spec so_far = events_of(earlier, module)
+    prove events_of(Field.next_event.calls, module) == so_far + [event]
+    prove every other: Int {
+      other == module or events_of(Field.next_event.calls, other) == events_of(earlier, other)
+    }
+
+    prove if module < answers.size { is_faithful(answers[module], so_far, broadcast, module) }
+    record(broadcast, module, edit answers[module], event)
+    prove is_faithful(answers[module], so_far + [event], broadcast, module)
+
     match event {
-      :replied(reply) => record(broadcast, module, edit answers[module], reply)
-      :garbled => answers[module].add_fault(:bad_reply)
+      :replied(_) | :garbled => {}
       :ready => feed(broadcast, module, edit sent[module])
-      :ended(fault) => {
-        if fault is some(cause) { answers[module].add_fault(cause) }
-        _ = running.swap_remove(module)
-      }
+      :ended(_) => _ = running.swap_remove(module)
     }
   }
 

@@ -122,6 +122,22 @@ test "a reply about another module's cue, or about nothing that was sent, is a f
   expect answers[0].fit.usable_pulses == 2 and answers[0].fire_times.is_empty()
 }
 
+test "a pulse that's between two of the show's, or after the last, is a fault and isn't counted"
+    with Field = FakeField {} {
+  sent = each(250, 499, 600, 1_000_000)
+  Field.next_event.answer_next(:event(0, :replied(:sync(sent, sent))))
+  answers = rehearse(four_modules(), Broadcast([Cue { name: "", owner: 1, time: 400 }], 100), 4)
+  expect answers[0].fault == :bad_reply and answers[0].fit.usable_pulses == 6
+}
+
+test "a cue that's fired twice is a fault, and has no fire time" with Field = FakeField {} {
+  // The module goes on to fire it at 5.
+  Field.next_event.answer_next(:event(0, :replied(:fire(0, each(5, 6)))))
+  answers = rehearse(four_modules(), Broadcast([Cue { name: "", owner: 0, time: 5 }], 50), 4)
+  expect answers.map(said => said.fault) == [:bad_reply, none, none, none]
+  expect answers[0].fire_time(0) is none
+}
+
 test "an interrupted run gives no answers" with Field = FakeField {} {
   if each(true, false) {
     Field.start.answer_next(:canceled)
