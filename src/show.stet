@@ -34,6 +34,15 @@ pub data Cue { name: Text, owner: Size, time: ShowTime }
 pub data Show { modules: List<Module>, cues: List<Cue> }
   where cues.all(cue => cue.owner < modules.size)
 
+// The report tells cues apart by name, so no two may share both their module's name and their own.
+pub spec fn Show.has_distinct_cues(self) -> Bool {
+  every a, one in @cues {
+    every b, other in @cues {
+      a == b or one.name != other.name or @modules[one.owner].name != @modules[other.owner].name
+    }
+  }
+}
+
 // A file that's valid CSV, but doesn't describe a show.
 pub data Mistake { message: Text }
 
@@ -52,6 +61,12 @@ fn open(text: Str) -> csv.Reader {
 
 // Reads a field file, which has a row for each module.
 pub fn parse_field(text: Str) -> List<Module> {
+  claim if succeeds {
+    every a, one in result {
+      every b, other in result { a == b or one.name != other.name }
+    }
+  }
+
   var reader = open(text), modules = List<Module>(), names = Set<Text>()
   optional_columns = csv.column_names<Hardware>()
 
@@ -65,6 +80,8 @@ pub fn parse_field(text: Str) -> List<Module> {
   allow_missing: List<Str> = optional_columns.map(column => column[..])
   options = csv.RecordOptions { allow_missing, trim_cells: true }
   while reader.next() {
+    invariant every module in modules { names.has(module.name) }
+
     name = reader.decode<ModuleRow>(options).module
     if names.has(name) {
       fail Mistake { message: "line {reader.line}: module {name} is listed twice" }
@@ -79,11 +96,29 @@ pub fn parse_field(text: Str) -> List<Module> {
 
 // Reads a script, which has a row for each cue, for a field that has these modules.
 pub fn parse_script(text: Str, take modules: List<Module>) -> Show {
+  claim if succeeds {
+    result.modules == modules and not result.cues.is_empty() and result.has_distinct_cues()
+  }
+
   var positions = Map<Text, Size>()
-  for position, module in modules { positions[module.name] = position }
+  for position, module in modules {
+    invariant every name, at in positions { modules.get(at)?.name == name }
+
+    positions[module.name] = position
+  }
 
   var reader = open(text), cues = List<Cue>(), seen = Set<(Size, Text)>()
   while reader.next() {
+    invariant every cue in cues {
+      modules.get(cue.owner) is some(module)
+        and positions.get(module.name) == cue.owner
+        and seen.has((cue.owner, cue.name))
+    }
+
+    invariant every a, one in cues {
+      every b, other in cues { a == b or one.name != other.name or one.owner != other.owner }
+    }
+
     row = reader.decode<CueRow>(csv.RecordOptions { trim_cells: true })
     owner = positions.get(row.module)
       else fail Mistake { message: "line {reader.line}: module {row.module} isn't in the field" }

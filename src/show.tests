@@ -19,6 +19,25 @@ test "a script may be in any order, have other columns, and number each module's
     == [Cue { name: "1", owner: 1, time: 2_000_001 }, Cue { name: "1", owner: 0, time: 0 }]
 }
 
+test "every row is read as it was written" (fitted: [Hardware; 3], script: [(u8, Time)]) {
+  var field = "delay_ms,module,loss_percent,deaf_from_s,drift_ppm,offset_ms,jitter_ms\n"
+  for n, one in fitted {
+    deaf_from = one.deaf_from_s?.text() else ""
+    field += "{one.delay_ms},m{n},{one.loss_percent},{deaf_from},"
+    field += "{one.drift_ppm},{one.offset_ms},{one.jitter_ms}\n"
+  }
+
+  var text = "time_s,module,cue\n0,m0,first\n"
+  var cues: List<Cue> = [Cue { name: "first", owner: 0, time: 0 }]
+  for n, (owner, time) in script {
+    text += "{time},m{owner % 3},q{n}\n"
+    cues.push(Cue { name: "q{n}", owner: owner % 3, time: time.units })
+  }
+
+  modules = List.filled_by(3, n => Module { name: "m{n}", hardware: fitted[n] })
+  expect parse_script(text, parse_field(field)) == Show { modules, cues }
+}
+
 test "a field with a mistake is refused" {
   expect refusal("module,drift_pmm\nnorth,5\n") == "there's no such column as \"drift_pmm\""
   expect refusal("module\nnorth\nnorth\n") == "line 3: module north is listed twice"
