@@ -1,7 +1,7 @@
 // Decides, from what the modules said, whether each cue would fire on time.
 import ./answers { Answers, Fault }
 import ./drift { Estimate }
-import ./show { Show }
+import ./show { Cue, Show }
 import ./units { CorrectedTime, LocalTime, ShowTime }
 
 // In microseconds, either side of the scripted time.
@@ -25,7 +25,7 @@ pub data Finding {
 }
 
 // The time at which the module's answers put the cue, once they're corrected for its clock.
-spec fn corrected_time(answers: Answers, cue: Size) -> CorrectedTime? {
+pub spec fn corrected_time(answers: Answers, cue: Size) -> CorrectedTime? {
   (try answers.fit.estimate()).correct(try answers.fire_time(cue))
 }
 
@@ -33,8 +33,39 @@ spec fn times_judged(judgments: [Judgment], cue: Int) -> Int {
   judgments.count(judgment => judgment.cue == cue)
 }
 
-spec fn is_further(time: Int, scripted: Int, tolerance: Int) -> Bool {
+pub spec fn is_further(time: Int, scripted: Int, tolerance: Int) -> Bool {
   time < scripted - tolerance or time > scripted + tolerance
+}
+
+// Whether the cue's own module would fire it further from its scripted time than the tolerance.
+pub spec fn is_off(cue: Cue, position: Size, answers: [Answers], tolerance: Tolerance) -> Bool {
+  answers.get(cue.owner) is some(said)
+    and corrected_time(said, position) is some(time)
+    and is_further(time, cue.time, tolerance)
+}
+
+// Whether there's no telling when the cue's own module would fire it.
+pub spec fn is_unchecked(cue: Cue, position: Size, answers: [Answers]) -> Bool {
+  not (answers.get(cue.owner) is some(said) and corrected_time(said, position) is not none)
+}
+
+// Whether the module was estimated, has no fault, and would fire each of its cues on time.
+pub spec fn is_good(show: Show, module: Size, said: Answers, tolerance: Tolerance) -> Bool {
+  said.fit.usable_pulses >= 2 and said.fault is none and every position, cue in show.cues {
+    cue.owner != module
+      or (corrected_time(said, position) is some(time)
+        and not is_further(time, cue.time, tolerance))
+  }
+}
+
+pub spec fn times_flagged(judgments: [Judgment], cue: Int) -> Int {
+  judgments.count(judgment => judgment.cue == cue and judgment.verdict is :flagged(_))
+}
+
+pub spec fn times_unchecked(judgments: [Judgment], cue: Int) -> Int {
+  judgments.count(
+    judgment => judgment.cue == cue and judgment.verdict is :unestimated | :no_fire_time
+  )
 }
 
 spec fn is_right(judgment: Judgment, show: Show, answers: Answers, tolerance: Tolerance) -> Bool {
@@ -76,6 +107,8 @@ fn judge_module(show: Show, module: Size, answers: Answers, tolerance: Tolerance
     every judgment in result.judgments { judgment.verdict is :unestimated }
   }
 
+  claim result.passes() == is_good(show, module, answers, tolerance)
+
   estimate = answers.fit.estimate()
   var judgments = List<Judgment>()
   for position, cue in show.cues {
@@ -110,6 +143,17 @@ pub fn judge(show: Show, answers: [Answers], tolerance: Tolerance) -> List<Findi
       corrected_time(answers[cue.owner], position) is some(time)
         and not is_further(time, cue.time, tolerance)
     }
+  }
+
+  // A show with nothing wrong does pass.
+  claim passes(result) == every module, said in answers { is_good(show, module, said, tolerance) }
+
+  claim every position, cue in show.cues {
+    judgments = result[cue.owner].judgments
+    times_flagged(judgments, position)
+        == if is_off(cue, position, answers, tolerance) { 1 } else { 0 }
+      and times_unchecked(judgments, position)
+        == if is_unchecked(cue, position, answers) { 1 } else { 0 }
   }
 
   var findings = List<Finding>()

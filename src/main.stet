@@ -4,11 +4,10 @@ import cli
 import io
 import system
 import ./broadcast { Broadcast }
-import ./judge
 import ./processes { Processes }
 import ./protocol
 import ./rehearsal { Field, Jobs }
-import ./report
+import ./report { Report }
 import ./show { Hardware, Show }
 import ./simulator { Simulator }
 import ./units { max_micros }
@@ -59,13 +58,12 @@ fn check(script: cli.File, field: cli.File, options: Options) -> u8 {
     }
   }
 
-  tolerance = options.tolerance.micros()
-  findings = judge.judge(planned, answers, tolerance)
-  io.write_stdout(report.report(planned, findings, broadcast.pulses(), tolerance)) catch e {
+  report = Report(planned, answers, broadcast.pulses(), options.tolerance.micros())
+  io.write_stdout(report.text()) catch e {
     return report_error(3, "the report is incomplete: {e.unquoted()}")
   }
 
-  if judge.passes(findings) { 0 } else { 1 }
+  if report.passes { 0 } else { 1 }
 }
 
 fn simulate_module(hardware: Hardware) {

@@ -1,11 +1,46 @@
 // Words the findings for the crew.
 import unicode
-import ./answers { Fault }
-import ./judge { Finding, Tolerance }
-import ./show { Show }
+import ./answers { Answers, Fault }
+import ./judge {
+  Finding, Judgment, Tolerance, is_good, is_off, is_unchecked, times_flagged, times_unchecked,
+}
+import ./show { Cue, Show }
 import ./units { Millis, Seconds }
 
 type Row = List<Text>
+
+// The cells of the report's three tables, without their headings, and its last line.
+pub type Report {
+  pub readonly modules: List<Row>,
+  pub readonly flagged: List<Row>,
+  pub readonly unchecked: List<Row>,
+  pub readonly summary: Text,
+  pub readonly passes: Bool,
+}
+  claim @summary.starts_with(if @passes { "PASS: " } else { "FAIL: " })
+
+data CueRows { flagged: List<Row> = [], unchecked: List<Row> = [] }
+
+// Whether the row begins with the name of the module that owns the cue, and then the cue's.
+spec fn is_about(row: Row, show: Show, cue: Cue) -> Bool {
+  row.size >= 2 and show.modules.get(cue.owner)?.name == row[0] and row[1] == cue.name
+}
+
+spec fn times_listed(rows: [Row], show: Show, cue: Cue) -> Int {
+  rows.count(row => is_about(row, show, cue))
+}
+
+// Whether the cue at this position has a row for each of these judgments that calls for one.
+spec fn CueRows.lists(self, show: Show, position: Int, cue: Cue, judgments: [Judgment]) -> Bool {
+  times_listed(@flagged, show, cue) == times_flagged(judgments, position)
+    and times_listed(@unchecked, show, cue) == times_unchecked(judgments, position)
+}
+
+spec fn are_all_cues(rows: [Row], show: Show) -> Bool {
+  every row in rows {
+    any cue in show.cues { is_about(row, show, cue) }
+  }
+}
 
 fn fault_text(fault: Fault) -> Text {
   match fault {
@@ -24,6 +59,9 @@ fn signed(number: Str) -> Text {
 }
 
 fn result_text(finding: Finding) -> Text {
+  claim (result == "within tolerance") == finding.passes()
+  claim result.starts_with("unestimated") == (finding.estimate is none)
+
   if finding.passes() { return "within tolerance" }
 
   var problems = List<Text>()
@@ -36,61 +74,163 @@ fn result_text(finding: Finding) -> Text {
   problems.join(", ")
 }
 
-fn module_table(show: Show, findings: [Finding], pulses_sent: Size) -> Text {
-  var rows: List<Row> = [["MODULE", "PULSES", "OFFSET (ms)", "DRIFT (ppm)", "CUES", "RESULT"]]
-  for module, finding in findings {
-    rows.push([
-      show.modules[module].name,
-      "{finding.usable_pulses}/{pulses_sent}",
-      finding.estimate.map(clock => signed(clock.offset_ms().to_fixed(3))) else "-",
-      finding.estimate.map(clock => signed(clock.drift_ppm().to_fixed(1))) else "-",
-      "{finding.judgments.size}",
-      result_text(finding),
-    ])
+fn module_row(name: Str, finding: Finding, pulses_sent: Size) -> Row {
+  [
+    name,
+    "{finding.usable_pulses}/{pulses_sent}",
+    finding.estimate.map(clock => signed(clock.offset_ms().to_fixed(3))) else "-",
+    finding.estimate.map(clock => signed(clock.drift_ppm().to_fixed(1))) else "-",
+    "{finding.judgments.size}",
+    result_text(finding),
+  ]
+}
+
+fn cue_rows(show: Show, findings: [Finding]) -> CueRows {
+  proved require show.has_distinct_cues() and findings.size == show.modules.size
+  proved require every module, finding in findings {
+    every judgment in finding.judgments { show.cues.get(judgment.cue)?.owner == module }
   }
 
-  unicode.format_table(rows, [:left, :right, :right, :right, :right])
-}
+  claim every position, cue in show.cues {
+    result.lists(show, position, cue, findings[cue.owner].judgments)
+  }
 
-// A list of cues under a title, or nothing if there are no cues.
-fn section(title: Str, headings: Row, rows: [Row], alignments: [unicode.Align]) -> Text {
-  if rows.is_empty() { return "" }
-  all_rows: List<Row> = [["MODULE", "CUE", "SCRIPTED (s)"] + headings] + rows
-  "\n{title}:\n{unicode.format_table(all_rows, alignments)}"
-}
+  claim are_all_cues(result.flagged, show) and are_all_cues(result.unchecked, show)
 
-pub fn report(show: Show, findings: [Finding], pulses_sent: Size, tolerance: Tolerance) -> Text {
-  var within = 0, flagged = List<Row>(), unchecked = List<Row>()
+  var rows = CueRows {}
   for module, finding in findings {
-    for judgment in finding.judgments {
+    invariant every position, cue in show.cues {
+      rows.lists(
+        show,
+        position,
+        cue,
+        if cue.owner < module { findings[cue.owner].judgments } else { [] },
+      )
+    }
+
+    for done, judgment in finding.judgments {
+      invariant every position, cue in show.cues {
+        own = findings[cue.owner].judgments
+        listed = if cue.owner < module { own.size } else if cue.owner == module { done } else { 0 }
+        rows.lists(show, position, cue, own[..listed])
+      }
+
       cue = show.cues[judgment.cue]
       row: Row = [show.modules[module].name, cue.name, Seconds.units(cue.time).text()]
       match judgment.verdict {
-        :within(_) => within += 1
+        :within(_) => {}
         :flagged(time) => {
           error = signed(Millis.units(time - cue.time).text())
-          flagged.push(row + [Seconds.units(time).text(), error])
+          rows.flagged.push(row + [Seconds.units(time).text(), error])
         }
-        :unestimated => unchecked.push(row + ["module unestimated"])
-        :no_fire_time => unchecked.push(row + ["no usable fire time"])
+        :unestimated => rows.unchecked.push(row + ["module unestimated"])
+        :no_fire_time => rows.unchecked.push(row + ["no usable fire time"])
       }
     }
   }
 
+  rows
+}
+
+fn totals_text(findings: [Finding], rows: CueRows, tolerance: Tolerance) -> Text {
+  within =
+    findings.sum(finding => finding.judgments.count(judgment => judgment.verdict is :within(_)))
   limit = Millis.units(tolerance).text().without_trailing_zeros()
-  var text = module_table(show, findings, pulses_sent)
-  text += section("Flagged", ["CORRECTED (s)", "ERROR (ms)"], flagged, [
-    :left,
-    :left,
-    :right,
-    :right,
-    :right,
-  ])
-  text += section("Not checked", ["REASON"], unchecked, [:left, :left, :right])
-  text += if judge.passes(findings) { "\nPASS: " } else { "\nFAIL: " }
-  text += "{within.with_noun("cue", "cues")} within {limit} ms, {flagged.size.with_commas()} flagged, "
-  text += "{unchecked.size.with_commas()} not checked. "
+  var text = "{within.with_noun("cue", "cues")} within {limit} ms, "
+  text += "{rows.flagged.size.with_commas()} flagged, {rows.unchecked.size.with_commas()} not checked. "
   text += "{findings.count(finding => finding.passes()).with_commas()} of "
-  text += "{findings.size.with_noun("module", "modules")} passed.\n"
+  text += "{findings.size.with_noun("module", "modules")} passed."
   text
+}
+
+// Judges each module's answers, and reports on the show.
+pub fn Report.new(
+  show: Show,
+  answers: [Answers],
+  pulses_sent: Size,
+  tolerance: Tolerance,
+) -> Report {
+  proved require show.has_distinct_cues() and answers.size == show.modules.size
+
+  // A cue that's off, or can't be checked, is listed once under its own module. No other is listed.
+  claim every position, cue in show.cues {
+    times_listed(result.flagged, show, cue)
+      == if is_off(cue, position, answers, tolerance) { 1 } else { 0 }
+  }
+
+  claim every position, cue in show.cues {
+    times_listed(result.unchecked, show, cue)
+      == if is_unchecked(cue, position, answers) { 1 } else { 0 }
+  }
+
+  claim are_all_cues(result.flagged, show) and are_all_cues(result.unchecked, show)
+
+  // Each module has a row, which begins with its name and ends with its result.
+  claim result.modules.size == show.modules.size
+  claim every module, row in result.modules {
+    row is [name, _, _, _, _, outcome]
+      and name == show.modules[module].name
+      and (outcome == "within tolerance") == is_good(show, module, answers[module], tolerance)
+      and outcome.starts_with("unestimated") == (answers[module].fit.usable_pulses < 2)
+  }
+
+  claim result.passes == every module, said in answers { is_good(show, module, said, tolerance) }
+
+  findings = judge.judge(show, answers, tolerance)
+  var modules = List<Row>()
+  for module, finding in findings {
+    modules.push(module_row(show.modules[module].name, finding, pulses_sent))
+  }
+
+  rows = cue_rows(show, findings)
+  passes = judge.passes(findings)
+  totals = totals_text(findings, rows, tolerance)
+  summary = if passes { "PASS: {totals}" } else { "FAIL: {totals}" }
+  Report { modules, flagged: rows.flagged, unchecked: rows.unchecked, summary, passes }
+}
+
+fn table_text(headings: Row, rows: [Row], alignments: [unicode.Align]) -> Text {
+  all_rows: List<Row> = [headings] + rows
+  unicode.format_table(all_rows, alignments)
+}
+
+// Whether a table was laid out from a line of headings and just these rows, and is in the text.
+spec fn shows(text: Str, rows: [Row]) -> Bool {
+  any unicode.format_table(cells, _) returned laid_out {
+    cells.size > 0 and cells[1..] == rows and text.contains(laid_out)
+  }
+}
+
+pub fn Report.text(self) -> Text {
+  claim shows(result, @modules)
+  claim @flagged.is_empty() or shows(result, @flagged)
+  claim @unchecked.is_empty() or shows(result, @unchecked)
+  claim result.ends_with("\n{@summary}\n")
+
+  var text = table_text(
+    ["MODULE", "PULSES", "OFFSET (ms)", "DRIFT (ppm)", "CUES", "RESULT"],
+    @modules,
+    [:left, :right, :right, :right, :right],
+  )
+  if not @flagged.is_empty() {
+    text += "\nFlagged:\n"
+    text += table_text(["MODULE", "CUE", "SCRIPTED (s)", "CORRECTED (s)", "ERROR (ms)"], @flagged, [
+      :left,
+      :left,
+      :right,
+      :right,
+      :right,
+    ])
+  }
+
+  if not @unchecked.is_empty() {
+    text += "\nNot checked:\n"
+    text += table_text(["MODULE", "CUE", "SCRIPTED (s)", "REASON"], @unchecked, [
+      :left,
+      :left,
+      :right,
+    ])
+  }
+
+  text + "\n{@summary}\n"
 }

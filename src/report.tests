@@ -18,7 +18,7 @@ fn report_on(names: [Text], owners: [Size], answers: [Answers]) -> Text {
     cues: List.filled_by(owners.size, n => Cue { name: "q{n}", owner: owners[n], time: 500_000 }),
   }
 
-  report(show, judge.judge(show, answers, 2500), 2, 2500)
+  Report(show, answers, 2, 2500).text()
 }
 
 test "a show that passes lists no cues" {
