@@ -1,8 +1,10 @@
 // dryrun check SCRIPT FIELD [OPTIONS]
 // dryrun module [HARDWARE OPTIONS]
+import children { Children }
 import cli
 import io
 import system
+import ./answers { Answers }
 import ./broadcast { Broadcast }
 import ./processes { Processes }
 import ./protocol
@@ -11,6 +13,10 @@ import ./report { Report }
 import ./show { Hardware, Show }
 import ./simulator { Simulator }
 import ./units { max_micros }
+
+// Nothing reaches a module except by way of the claims on `rehearse`.
+claim never uses Field.send except [rehearsal.rehearse]
+claim never uses Children.send except [Field.send]
 
 // Checks that a fireworks show's firing modules will fire on cue.
 type Command =
@@ -49,7 +55,35 @@ fn report_error(exit_code: u8, message: Str) -> u8 {
   io.report(exit_code, "dryrun: {system.unquoted_line(message)}")
 }
 
+// Whether these are the answers from a run of the whole show, as the options asked for it.
+spec fn is_run_of(planned: Show, answers: [Answers], pulses: Size, options: Options) -> Bool {
+  any rehearsal.rehearse(modules, broadcast, jobs) returned said {
+    modules == planned.modules
+      and broadcast.cues == planned.cues
+      and broadcast.interval == options.sync_every.micros()
+      and broadcast.pulses() == pulses
+      and jobs == options.jobs
+      and identical(said, answers)
+  }
+}
+
+spec fn is_printed(report: Report) -> Bool {
+  any Report.text(shown) returned text { shown == report and io.printed() == text.bytes }
+}
+
 fn check(script: cli.File, field: cli.File, options: Options) -> u8 {
+  // An exit code of 0 or 1 is the verdict of the report that was printed, on the show that was
+  // read.
+  claim if result < 2 {
+    any Report.new(planned, answers, pulses, tolerance) returned report {
+      read_show returned planned
+        and is_run_of(planned, answers, pulses, options)
+        and tolerance == options.tolerance.micros()
+        and is_printed(report)
+        and (result == 0) == report.passes
+    }
+  }
+
   planned = read_show(script, field) catch e { return report_error(2, e.message) }
   broadcast = Broadcast(planned.cues, options.sync_every.micros())
   answers = with Field = Processes(options.timeout) {
@@ -89,6 +123,8 @@ fn run_module(hardware: Hardware) -> u8 {
 }
 
 fn main() -> u8 {
+  claim every check(_, _, _) returned exit_code { result == exit_code }
+
   command = cli.read<Command>("dryrun") catch e { return cli.report(e) }
   match command {
     :check(script, field, options) => check(script, field, options)

@@ -157,7 +157,7 @@ test "a file that can't be used is named" with scenarios {
       stderr: "dryrun: script: there's no such column as \"cue\"\n",
     }
 
-    expect run_command("check script x")
+    expect run_command(each("check script x", "check x field"))
       == CommandResult { exit_code: 2, stderr: "dryrun: x: no such file or folder\n" }
   })
 }
