@@ -1,6 +1,7 @@
 // These tests run the real main on a simulated machine.
 import exec { Script }
 import server/scenarios { CommandResult, run_command }
+import ./units { Millis, Seconds }
 
 fn with_files(script: Str, field: Str, scene: fn()) {
   files: [(Str, [u8])] = [("script", script), ("field", field)]
@@ -75,6 +76,171 @@ test "matches a simple model" (
     expect listed(run.stdout, "Not checked") == unchecked
     expect run.exit_code == if passes { 0 } else { 1 }
   })
+}
+
+// A module's hardware. Its times are in microseconds, except `deaf_from_s`.
+data Model {
+  offset: i32,
+  drift_ppm: i16,
+  jitter: Jitter?,
+  delay: u16,
+  loss_percent: Loss,
+  deaf_from_s: Second?,
+}
+
+type Jitter = Int where 0 <= it <= 2_000_000  // Enough to put pulses out of order.
+type Loss = Int where 0 <= it <= 100
+type Second = Int where 0 <= it <= 11
+type Micros = Int where 0 <= it <= 999_999
+type Owner = Int where 0 <= it <= 2
+
+const columns = ["offset_ms", "drift_ppm", "jitter_ms", "delay_ms", "loss_percent", "deaf_from_s"]
+
+fn Model.cells(self) -> List<Text> {
+  [
+    Millis.units(@offset).text(),
+    "{@drift_ppm}",
+    Millis.units(@jitter else 0).text(),
+    Millis.units(@delay).text(),
+    "{@loss_percent}",
+    @deaf_from_s.map(second => "{second}") else "",
+  ]
+}
+
+// A module's usable pulses as (sent, heard), and the local time at which it fired each of its cues.
+data Said { pulses: List<(Int, Int)> = [], fired: Map<Int, Int> = Map() }
+
+// Its jitter and loss are random but repeatable, so this finds them by running it on its own.
+fn Model.run_alone(self, input: Str) -> Said {
+  var command = "module", said = Said {}
+  for n, cell in @cells() {
+    if not cell.is_empty() { command += " --{columns[n].replace("_", "-")}={cell}" }
+  }
+
+  for line in run_command(command, input: input).stdout.lines() {
+    [_, key, local] =
+      line.words().map(word => word.to_int() else 0) else panic("it has three words")
+    if line.starts_with("fire") {
+      said.fired[key] = local
+    } else if said.pulses.all(((_, heard)) => heard < local) {
+      said.pulses.push((key, local))
+    }
+  }
+
+  said
+}
+
+// Returns the cue's corrected time as a fraction, by the textbook formula for least squares.
+fn Said.corrected(self, cue: Int) -> (i128, i128) {
+  n = i128(@pulses.size)
+  sum_x = @pulses.sum(pulse => i128(pulse.0))
+  sum_y = @pulses.sum(pulse => i128(pulse.1))
+  run = n * @pulses.sum(pulse => i128(pulse.0) * pulse.0) - sum_x * sum_x
+  rise = n * @pulses.sum(pulse => i128(pulse.0) * pulse.1) - sum_x * sum_y
+  (sum_x * rise + (n * @fired[cue] - sum_y) * run, n * rise)
+}
+
+// Rounds to the nearest. A tie may go either way, so there it takes the report's side.
+fn nearest(numerator: i128, denominator: i128, prefers: fn(Int) -> Bool) -> Int {
+  above = Int((2 * numerator + denominator).floor_div(2 * denominator))
+  is_tie = (2 * numerator + denominator) % (2 * denominator) == 0
+  if is_tie and not prefers(above) { above - 1 } else { above }
+}
+
+// Returns each row of a section of the report, with single spaces between its words.
+fn rows_of(output: Str, title: Str) -> List<Text> {
+  (_, some(rest)) = output.cut_text("\n{title}:\n") else return []
+  rest.cut_text("\n\n").0.lines()[1..].map(row => row.words().list().join(" "))
+}
+
+test "matches an exact model, with drift, jitter and loss" (
+  modules: [Model; 3],
+  cues: [(Owner, Second, Micros); 5],
+  tolerance: u16,
+  gap: Owner,
+  jobs: Owner,
+) with scenarios {
+  var field = "module,{columns.join(",")}\n", script = "cue,module,time_s\n", messages = ""
+  for module, model in modules { field += "m{module},{model.cells().join(",")}\n" }
+  times = cues.map(((_, second, micros)) => second * 1_000_000 + micros)
+  for cue, (owner, _, _) in cues {
+    script += "q{cue},m{owner},{Seconds.units(times[cue])}\n"
+    messages += "cue {cue} {owner} {times[cue]}\n"
+  }
+
+  interval = (gap + 1) * 1_000_000
+  var pulses_sent = 0
+  while times.any(time => time >= (pulses_sent - 1) * interval) {
+    messages += "sync {pulses_sent * interval}\n"
+    pulses_sent += 1
+  }
+
+  with_files(script, field, () => {
+    run = run_command(
+      "check script field --tolerance {tolerance}us --sync-every {gap + 1}s --jobs {jobs + 1}"
+    )
+    shown = rows_of(run.stdout, "Flagged")
+    var flagged = List<Text>(), unchecked = List<Text>(), passed = 0
+    for module, model in modules {
+      said = model.run_alone("arm {module}\n{messages}disarm\n")
+      flagged_before = flagged.size
+      for cue, (owner, _, _) in cues {
+        if owner != module { continue }
+        start = "m{module} q{cue} {Seconds.units(times[cue])}"
+        if said.pulses.size < 2 {
+          unchecked.push("{start} module unestimated")
+          continue
+        }
+
+        (numerator, denominator) = said.corrected(cue)
+        shown_row = shown.first_where(row => row.starts_with(start))
+        time = nearest(
+          numerator,
+          denominator,
+          above => flagged_row(start, times[cue], above, tolerance) == shown_row,
+        )
+        if flagged_row(start, times[cue], time, tolerance) is some(row) { flagged.push(row) }
+      }
+
+      off = flagged.size - flagged_before
+      outcome = if said.pulses.size < 2 {
+        "unestimated"
+      } else if off > 0 {
+        "{off} flagged"
+      } else {
+        "within tolerance"
+      }
+
+      if outcome == "within tolerance" { passed += 1 }
+      row = run.stdout.lines()[1 + module].words().list()
+      expect row[..2].join(" ") == "m{module} {said.pulses.size}/{pulses_sent}"
+      expect row[4..].join(" ") == "{cues.count(cue => cue.0 == module)} {outcome}"
+
+      // Without jitter, any two pulses give away the clock's true offset and drift.
+      if said.pulses.size >= 2 and model.jitter is none {
+        expect row[2].to_float() == F64(model.offset) / 1000.0
+        expect row[3].to_float() == F64(model.drift_ppm)
+      }
+    }
+
+    expect shown == flagged
+    expect rows_of(run.stdout, "Not checked") == unchecked
+    expect run.exit_code == if passed == 3 { 0 } else { 1 }
+
+    verdict = if passed == 3 { "PASS" } else { "FAIL" }
+    within = cues.size - flagged.size - unchecked.size
+    limit = Millis.units(tolerance).text().without_trailing_zeros()
+    expect run.stdout.ends_with(
+      "\n{verdict}: {within.with_noun("cue", "cues")} within {limit} ms, {flagged.size} flagged, "
+        + "{unchecked.size} not checked. {passed} of 3 modules passed.\n"
+    )
+  })
+}
+
+fn flagged_row(start: Str, scripted: Int, corrected: Int, tolerance: Int) -> Text? {
+  error = corrected - scripted
+  if error.abs() <= tolerance { return none }
+  "{start} {Seconds.units(corrected)} {if error > 0 { "+" } else { "" }}{Millis.units(error)}"
 }
 
 const pulses: Text = "sync 0 0\nsync 1000000 1000000\n"
