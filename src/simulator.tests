@@ -43,6 +43,43 @@ test "jitter and loss are as large as the hardware says" {
   expect errors.min() == -2 and errors.max() == 2
 }
 
+// The whole program's model takes a module's answers as given, so this checks them.
+test "a module's answers follow from its hardware" (
+  hardware: Hardware,
+  cues: [(Bool, ShowTime)],
+  module: u8,
+) {
+  last_cue = cues.map(cue => cue.1).max() else 0
+  pulses = List.filled_by(9, n => n * (last_cue / 8 + 1))
+  var messages: List<Message> = [:arm(module)]
+  for cue, (is_own, time) in cues {
+    messages.push(:cue(cue, if is_own { module } else { Int(module) + 1 }, time))
+  }
+
+  replies = replies_to(hardware, messages + pulses.map(sent => Message.sync(sent)))
+  heard =
+    replies.filter_map(reply => if reply is :sync(sent, local) { (sent, local) } else { none })
+
+  // It hears only pulses from before it goes deaf, and all of those if it loses none.
+  audible = pulses.filter(sent => not (hardware.deaf_from_s is some(deaf) and sent >= deaf.units))
+  expect heard.all(pulse => audible.has(pulse.0))
+  if hardware.loss_percent == 0 { expect heard.map(pulse => pulse.0) == audible }
+
+  // These are in billionths of a microsecond, and rounding may add half a microsecond.
+  billion = i128(1_000_000_000)
+  for (sent, local) in heard {
+    exact = billion * hardware.offset_ms.units + (billion + hardware.drift_ppm.units) * sent
+    expect (billion * local - exact).abs() <= billion * hardware.jitter_ms.units + billion / 2
+  }
+
+  for cue, (is_own, time) in cues {
+    (sent, local) = heard.last_where(pulse => pulse.0 <= time) else (0, 0)
+    expected: List<Reply> = [:fire(cue, local + (time - sent) + hardware.delay_ms.units)]
+    expect replies.filter(reply => reply is :fire(fired, _) and fired == cue)
+      == if is_own { expected } else { [] }
+  }
+}
+
 test "a module takes cues only while it's armed" {
   expect replies_to(Hardware {}, [:cue(0, 0, 0)]) fails :not_armed
   expect replies_to(Hardware {}, [:arm(0), :disarm, :cue(0, 0, 0)]) fails :not_armed
