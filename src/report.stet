@@ -100,12 +100,8 @@ fn cue_rows(show: Show, findings: [Finding]) -> CueRows {
   var rows = CueRows {}
   for module, finding in findings {
     invariant every position, cue in show.cues {
-      rows.lists(
-        show,
-        position,
-        cue,
-        if cue.owner < module { findings[cue.owner].judgments } else { [] },
-      )
+      own = findings[cue.owner].judgments
+      rows.lists(show, position, cue, if cue.owner < module { own } else { [] })
     }
 
     for done, judgment in finding.judgments {
@@ -189,6 +185,10 @@ pub fn Report.new(
   Report { modules, flagged: rows.flagged, unchecked: rows.unchecked, summary, passes }
 }
 
+const module_headings: Row = ["MODULE", "PULSES", "OFFSET (ms)", "DRIFT (ppm)", "CUES", "RESULT"]
+const flagged_headings: Row = ["MODULE", "CUE", "SCRIPTED (s)", "CORRECTED (s)", "ERROR (ms)"]
+const unchecked_headings: Row = ["MODULE", "CUE", "SCRIPTED (s)", "REASON"]
+
 fn table_text(headings: Row, rows: [Row], alignments: [unicode.Align]) -> Text {
   all_rows: List<Row> = [headings] + rows
   unicode.format_table(all_rows, alignments)
@@ -207,29 +207,15 @@ pub fn Report.text(self) -> Text {
   claim @unchecked.is_empty() or shows(result, @unchecked)
   claim result.ends_with("\n{@summary}\n")
 
-  var text = table_text(
-    ["MODULE", "PULSES", "OFFSET (ms)", "DRIFT (ppm)", "CUES", "RESULT"],
-    @modules,
-    [:left, :right, :right, :right, :right],
-  )
+  var text = table_text(module_headings, @modules, [:left, :right, :right, :right, :right])
   if not @flagged.is_empty() {
     text += "\nFlagged:\n"
-    text += table_text(["MODULE", "CUE", "SCRIPTED (s)", "CORRECTED (s)", "ERROR (ms)"], @flagged, [
-      :left,
-      :left,
-      :right,
-      :right,
-      :right,
-    ])
+    text += table_text(flagged_headings, @flagged, [:left, :left, :right, :right, :right])
   }
 
   if not @unchecked.is_empty() {
     text += "\nNot checked:\n"
-    text += table_text(["MODULE", "CUE", "SCRIPTED (s)", "REASON"], @unchecked, [
-      :left,
-      :left,
-      :right,
-    ])
+    text += table_text(unchecked_headings, @unchecked, [:left, :left, :right])
   }
 
   text + "\n{@summary}\n"
