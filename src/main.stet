@@ -124,6 +124,7 @@ fn run_module(hardware: Hardware) -> u8 {
 
 fn main() -> u8 {
   claim every check(_, _, _) returned exit_code { result == exit_code }
+  claim not cli.read<Command> returned :check(_, _, _) or check called
 
   command = cli.read<Command>("dryrun") catch e { return cli.report(e) }
   match command {
