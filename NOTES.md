@@ -17,6 +17,9 @@
 5. A cue is flagged exactly when its corrected fire time is further from the scripted time than the
    tolerance.
 6. A show is never passed if any of its cues or modules couldn't be checked.
+7. A module is judged only on what it returned itself, and one that has a fault fails the show.
+8. Each cue that's flagged or not checked is listed exactly once, under its own module.
+9. The exit code of a check is 0 only if its report was printed and says PASS.
 
 ## Other rules
 - A pulse is usable if it's one of the show's, and is later on both clocks than the module's last
@@ -29,11 +32,13 @@
   fires when its own clock reads the scripted time.
 - A cue is "not checked", and not "flagged", if its module is unestimated, gave no fire time for it
   or more than one, or gave one that corrects to over 100,000 years away.
-- A module has a fault if it can't be started, crashes, times out, sends a line that's unreadable or
-  cut short, fires a cue twice, or answers for a pulse or a cue that isn't its to answer. Its other
-  answers are still judged, and so are the other modules, but the show fails.
+- A module has a fault if it can't be started, crashes, is killed, times out, sends a line that's
+  unreadable or cut short, fires a cue twice, or answers for a pulse or a cue that isn't its to
+  answer. Its other answers are still judged, and so are the other modules, but the show fails. The
+  report gives only its first fault.
 - A module with no cues is still run, and fails the show if it's unestimated or has a fault.
 - Modules are listed in the field's order, and each one's cues in the script's order.
+- A control character in a name is printed as U+FFFD, so a name can't add a line to the report.
 - Jitter and loss are random, but the same files and options give the same report. A module's luck
   depends on its position in the field.
 - Files are refused if the script is empty, a cue's module isn't in the field, a module is listed
