@@ -32,10 +32,10 @@
   fires when its own clock reads the scripted time.
 - A cue is "not checked", and not "flagged", if its module is unestimated, gave no fire time for it
   or more than one, or gave one that corrects to over 100,000 years away.
-- A module has a fault if it can't be started, crashes, is killed, times out, sends a line that's
-  unreadable or cut short, fires a cue twice, or answers for a pulse or a cue that isn't its to
-  answer. Its other answers are still judged, and so are the other modules, but the show fails. The
-  report gives only its first fault.
+- A module has a fault if it can't be started, crashes, is killed, is stopped by the terminal, times
+  out, sends a line that's unreadable or cut short, fires a cue twice, or answers for a pulse or a
+  cue that isn't its to answer. Its other answers are still judged, and so are the other modules, but
+  the show fails. The report gives only its first fault.
 - A module with no cues is still run, and fails the show if it's unestimated or has a fault.
 - Modules are listed in the field's order, and each one's cues in the script's order.
 - A control character in a name is printed as U+FFFD, so a name can't add a line to the report.

@@ -3,7 +3,13 @@ import ./drift { Fit }
 import ./units { LocalTime }
 
 // Why a module's run can't be trusted, whatever times it gave.
-pub type Fault = bad_reply | not_started(reason: Text) | timed_out | exited(Int) | killed(Int)
+pub type Fault =
+  | bad_reply
+  | not_started(reason: Text)
+  | timed_out
+  | exited(Int)
+  | killed(Int)
+  | stopped_by_terminal
 
 // `fire_times` is by cue. It has a none for a cue that the module fired more than once.
 pub data Answers {

@@ -47,8 +47,8 @@ fn fault_of(status: exec.ExitStatus) -> Fault? {
     :timed_out => :timed_out
     :not_runnable => :not_started("not a program")
     :failed(cause) => :not_started("{cause}")
-    :needs_terminal | :too_large | :canceled =>
-      panic("a module has no terminal or output limit, and is never stopped")
+    :needs_terminal => :stopped_by_terminal
+    :too_large | :canceled => panic("a module has no output limit, and is never canceled")
   }
 }
 

@@ -3,6 +3,7 @@ test fault_of {
   :exited(3)        => :exited(3)
   :killed(9)        => :killed(9)
   :timed_out        => :timed_out
+  :needs_terminal   => :stopped_by_terminal
   :not_runnable     => :not_started("not a program")
   :failed(:missing) => :not_started("no such file or folder")
 }

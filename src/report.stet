@@ -49,6 +49,7 @@ fn fault_text(fault: Fault) -> Text {
     :timed_out => "timed out"
     :exited(code) => "exited with code {code}"
     :killed(signal) => "was killed by signal {signal}"
+    :stopped_by_terminal => "was stopped by the terminal"
   }
 }
 
