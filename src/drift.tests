@@ -35,6 +35,14 @@ test "a day of pulses on a clock that's 31 years out is corrected to the microse
   expect estimate.correct(offset + seconds * 999_975) == seconds * 1_000_000
 }
 
+test "a million pulses are corrected to the microsecond" {
+  var fit = Fit()
+  for n in 0..=1_000_000 { fit.add(Pulse { sent: n * 1_000_000_000, heard: n * 1_000_033_333 }) }
+  estimate = fit.estimate() else panic("the test has two usable pulses")
+  expect estimate.correct(0) == 0
+  expect estimate.correct(1_000_033_333_000_000) == 1_000_000_000_000_000
+}
+
 test "a time too far away to hold isn't corrected" {
   expect estimate_of([(0, 0), (1_000_000_000, 1)]).correct(1_000_000_000_000) is none
 }
