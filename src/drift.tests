@@ -43,6 +43,23 @@ test "a million pulses are corrected to the microsecond" {
   expect estimate.correct(1_000_033_333_000_000) == 1_000_000_000_000_000
 }
 
+type Gaps = Int where 1 <= it <= 5000
+type Step = Int where 1 <= it <= 400_000_000_000  // So the last pulse may be the latest allowed.
+type Offset = Int where -4_000_000_000_000_000 <= it <= 4_000_000_000_000_000
+
+// Between pulses, `interval` passes in the show and `tick` on the module's clock.
+test "a steady clock is corrected exactly, whatever its rate and however long the show" (
+  offset: Offset,
+  interval: Step,
+  tick: Step,
+  gaps: Gaps,
+) {
+  estimate = estimate_of(List.filled_by(gaps + 1, n => (n * interval, offset + n * tick)))
+  for n in [0, gaps / 3, gaps] {
+    expect estimate.correct(offset + n * tick) == n * interval
+  }
+}
+
 test "a time too far away to hold isn't corrected" {
   expect estimate_of([(0, 0), (1_000_000_000, 1)]).correct(1_000_000_000_000) is none
 }
