@@ -1,25 +1,45 @@
 // Estimates a module's clock offset and drift, as the least-squares line through its sync pulses.
+// The arithmetic is exact, since rounding would build up over a long show.
+import big { Integer }
 import ./units { CorrectedTime, LocalTime, PulseTime }
 
 pub data Pulse { sent: PulseTime, heard: LocalTime }
 
-// The line goes through the pulses' mean. That's measured from the first pulse, so that a large
-// offset costs the floats no precision.
-type Line { first: Pulse, mean_sent: F64 = 0.0, mean_heard: F64 = 0.0 }
+// A sum of any size. Most additions touch only `recent`, and so don't allocate.
+type Sum { carried: Integer = Integer.from_int(0), recent: i128 = 0 }
 
-// The pulses so far, as running sums (Welford's method), so a long show takes no more memory.
+spec fn Sum.value(self) -> Int { @carried.value() + @recent }
+
+fn Sum.total(self) -> Integer {
+  claim result.value() == @value()
+
+  @carried.add(Integer.from_i128(@recent))
+}
+
+fn Sum.add(edit self, amount: i128) {
+  claim @value() == old @value() + amount
+
+  if @recent.checked_add(amount) is some(sum) {
+    @recent = sum
+  } else {
+    self = Sum { carried: @total(), recent: amount }
+  }
+}
+
+// The pulses so far, as running sums, so a long show takes no more memory.
 pub type Fit {
   pub readonly usable_pulses: Size = 0,
   pub readonly latest: Pulse? = none,
-  line: Line = Line { first: Pulse { sent: 0, heard: 0 } },
-  sum_of_squares: F64 = 0.0,
-  sum_of_products: F64 = 0.0,
+  sent: Sum = Sum {},
+  heard: Sum = Sum {},
+  squares: Sum = Sum {},
+  products: Sum = Sum {},
   pub readonly pulses: ProofOnly<List<Pulse>> = proof_only([]),  // Those that are in the sums.
 }
   claim @usable_pulses == @pulses.size and @latest == @pulses.last()
 
-// `rate` is the time that passes on the module's clock in a unit of show time.
-pub type Estimate { line: Line, rate: F64 }
+// At the show time t, the module's clock reads (start + rise * t) / run.
+pub type Estimate { start: Integer, rise: Integer, run: Integer }
 
 pub fn Fit.new() -> Fit {
   claim result.usable_pulses == 0 and result.latest is none
@@ -42,44 +62,43 @@ pub fn Fit.add(edit self, pulse: Pulse) {
     @pulses == old @pulses + [pulse]
   }
 
-  if @latest is some(last) {
-    if pulse.sent <= last.sent or pulse.heard <= last.heard { return }
-  } else {
-    @line.first = pulse
-  }
+  if @latest is some(last) and (pulse.sent <= last.sent or pulse.heard <= last.heard) { return }
 
   @latest = pulse
   @usable_pulses += 1
   @pulses = proof_only(@pulses + [pulse])
-
-  sent = F64(pulse.sent - @line.first.sent)
-  heard = F64(pulse.heard - @line.first.heard)
-  step = sent - @line.mean_sent
-  @line.mean_sent += step / F64(@usable_pulses)
-  @line.mean_heard += (heard - @line.mean_heard) / F64(@usable_pulses)
-  @sum_of_squares += step * (sent - @line.mean_sent)
-  @sum_of_products += step * (heard - @line.mean_heard)
+  @sent.add(pulse.sent)
+  @heard.add(pulse.heard)
+  @squares.add(i128(pulse.sent) * pulse.sent)
+  @products.add(i128(pulse.sent) * pulse.heard)
 }
 
 pub fn Fit.estimate(self) -> Estimate? {
   claim (result is none) == (@usable_pulses < 2)
 
   if @usable_pulses < 2 { return none }
-  Estimate { line: @line, rate: @sum_of_products / @sum_of_squares }
+  (sent, heard) = (@sent.total(), @heard.total())
+  (squares, products) = (@squares.total(), @products.total())
+  Estimate {
+    start: heard.mul(squares).sub(sent.mul(products)),
+    rise: products.mul_int(@usable_pulses).sub(sent.mul(heard)),
+    run: squares.mul_int(@usable_pulses).sub(sent.mul(sent)),
+  }
+}
+
+fn Estimate.over_run(self, amount: Integer) -> F64 {
+  amount.divide_to_float(@run) else panic("no two usable pulses were sent at the same time")
 }
 
 // What the module's clock reads when the show begins.
-pub fn Estimate.offset_ms(self) -> F64 {
-  since_first = @line.mean_heard - @rate * (F64(@line.first.sent) + @line.mean_sent)
-  (F64(@line.first.heard) + since_first) / 1000.0
-}
+pub fn Estimate.offset_ms(self) -> F64 { @over_run(@start) / 1000.0 }
 
-pub fn Estimate.drift_ppm(self) -> F64 { (@rate - 1.0) * 1_000_000.0 }
+pub fn Estimate.drift_ppm(self) -> F64 { @over_run(@rise.sub(@run).mul_int(1_000_000)) }
 
 // Returns the show time at which the module's clock reads `local`, to the nearest microsecond. It's
 // none if that's over 100,000 years away, as it may be for a clock that has all but stopped.
 pub fn Estimate.correct(self, local: LocalTime) -> CorrectedTime? {
-  from_mean = (F64(local - @line.first.heard) - @line.mean_heard) / @rate
-  since_first = try (@line.mean_sent + from_mean).round().to_int()
-  CorrectedTime.of(try since_first.checked_add(@line.first.sent))
+  time = @run.mul_int(local).sub(@start).div_rounded(@rise, :half_even)
+    else panic("the line slopes upward")
+  CorrectedTime.of(try time.to_int())
 }

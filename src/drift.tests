@@ -37,7 +37,10 @@ test "a day of pulses on a clock that's 31 years out is corrected to the microse
 
 test "a million pulses are corrected to the microsecond" {
   var fit = Fit()
-  for n in 0..=1_000_000 { fit.add(Pulse { sent: n * 1_000_000_000, heard: n * 1_000_033_333 }) }
+  for n in 0..=1_000_000 {
+    fit.add(Pulse { sent: n * 1_000_000_000, heard: n * 1_000_033_333 })
+  }
+
   estimate = fit.estimate() else panic("the test has two usable pulses")
   expect estimate.correct(0) == 0
   expect estimate.correct(1_000_033_333_000_000) == 1_000_000_000_000_000
@@ -55,9 +58,17 @@ test "a steady clock is corrected exactly, whatever its rate and however long th
   gaps: Gaps,
 ) {
   estimate = estimate_of(List.filled_by(gaps + 1, n => (n * interval, offset + n * tick)))
-  for n in [0, gaps / 3, gaps] {
-    expect estimate.correct(offset + n * tick) == n * interval
+  for n in [0, gaps / 3, gaps] { expect estimate.correct(offset + n * tick) == n * interval }
+}
+
+test "a sum carries on past what an i128 holds" (amounts: List<i128>) {
+  var sum = Sum {}, expected = Integer.from_int(0)
+  for amount in [i128.max_value(), i128.max_value()] + amounts {
+    sum.add(amount)
+    expected = expected.add(Integer.from_i128(amount))
   }
+
+  expect sum.total() == expected
 }
 
 test "a time too far away to hold isn't corrected" {
@@ -78,9 +89,9 @@ test "matches an exact model" (offset: i32, gaps: [(u16, u16)], local: i32) {
   run = n * pulses.sum(pulse => i128(pulse.0) * pulse.0) - sum_x * sum_x
   rise = n * pulses.sum(pulse => i128(pulse.0) * pulse.1) - sum_x * sum_y
 
-  // The exact answer is numerator / denominator. Floats may take a near tie either way.
+  // The exact answer is numerator / denominator.
   numerator = sum_x * rise + (n * local - sum_y) * run
   denominator = n * rise
   corrected = estimate_of(pulses).correct(local) else panic("that's within range")
-  expect (denominator * corrected - numerator).abs() * 100 <= denominator * 51
+  expect (denominator * corrected - numerator).abs() * 2 <= denominator
 }

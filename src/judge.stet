@@ -133,6 +133,11 @@ pub fn judge(show: Show, answers: [Answers], tolerance: Tolerance) -> List<Findi
     identical(finding, judge_module(show, module, answers[module], tolerance))
   }
 
+  claim every module, finding in result {
+    finding.passes() == is_good(show, module, answers[module], tolerance)
+      and (finding.estimate is none) == (answers[module].fit.usable_pulses < 2)
+  }
+
   // A show that passes has no module or cue that's unchecked, and no cue that's off.
   claim if passes(result) {
     every said in answers { said.fit.usable_pulses >= 2 and said.fault is none }

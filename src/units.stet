@@ -4,8 +4,7 @@ pub type Seconds = Decimal(6)  // Its units are microseconds.
 pub type Millis = Decimal(3)   // So are these.
 pub type Ppm = Decimal(3)      // Parts per million. Its units are parts per billion.
 
-// A billion seconds, or over 31 years. Up to here, sums of times can't overflow, and a float holds
-// each microsecond exactly.
+// A billion seconds, or over 31 years. Up to here, sums of times can't overflow.
 pub const max_micros = 1_000_000_000_000_000
 
 // Microseconds since the show began, on the controller's clock.
