@@ -24,6 +24,18 @@ test "a module that's far out and drifting passes once it's corrected" with scen
   })
 }
 
+test "jitter within the tolerance passes, even if it's more than the time between pulses"
+    with scenarios {
+  var script = "cue,module,time_s\n"
+  for cue in 1..=40 { script += "{cue},north,{Seconds.units(cue * 50_000)}\n" }
+  with_files(script, "module,jitter_ms\nnorth,8\n", () => {
+    run = run_command("check script field --sync-every 1ms")
+    expect run.stdout.ends_with(
+      "\nPASS: 40 cues within 10 ms, 0 flagged, 0 not checked. 1 of 1 module passed.\n"
+    )
+  })
+}
+
 test "each process is sent its arming message, the script, the pulses and a disarm" with scenarios {
   with_files("{one_cue}1,south,0.25\n", "module\nnorth\nsouth\n", () => {
     for _ in 0..2 {
