@@ -61,6 +61,18 @@ test "a steady clock is corrected exactly, whatever its rate and however long th
   for n in [0, gaps / 3, gaps] { expect estimate.correct(offset + n * tick) == n * interval }
 }
 
+// Each pulse is timed early or late by its jitter. A rule that favors either side would skew the
+// estimate the same way in both runs. The last pulse is far enough off for the clock to advance.
+test "turning the jitter around turns the estimate's error around" (jitters: List<i8>, gap: u8) {
+  var pulses = List<(PulseTime, Int)>()
+  for n, jitter in jitters { pulses.push((n * (Int(gap) + 1), jitter)) }
+  pulses.extend([(1_000_000, 0), (2_000_000, 0)])
+
+  late = estimate_of(pulses.map(((sent, jitter)) => (sent, sent + jitter)))
+  early = estimate_of(pulses.map(((sent, jitter)) => (sent, sent - jitter)))
+  expect late.offset_ms() == -early.offset_ms() and late.drift_ppm() == -early.drift_ppm()
+}
+
 test "a sum carries on past what an i128 holds" (amounts: List<i128>) {
   var sum = Sum {}, expected = Integer.from_int(0)
   for amount in [i128.max_value(), i128.max_value()] + amounts {
