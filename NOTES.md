@@ -22,9 +22,10 @@
 9. The exit code of a check is 0 only if its report was printed and says PASS.
 
 ## Other rules
-- A pulse is usable if it's one of the show's, and is later on both clocks than the module's last
-  usable pulse. So a repeat or a stopped clock doesn't count. Jitter of more than half the time
-  between pulses loses pulses that way, and can skew the offset by up to the jitter.
+- A pulse is usable if it's one of the show's, and was sent later than the module's last usable
+  pulse. So a repeat doesn't count, and when the module heard it makes no difference.
+- A module is also unestimated if its clock didn't advance, which means that the line through its
+  usable pulses is flat or slopes down.
 - The estimate is the least-squares line through the usable pulses, and corrected times are rounded
   to the microsecond before they're judged. A cue exactly at the tolerance passes.
 - Pulses start at 0 and end with the first one after the last cue.

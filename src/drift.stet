@@ -37,9 +37,23 @@ pub type Fit {
   pub readonly pulses: ProofOnly<List<Pulse>> = proof_only([]),  // Those that are in the sums.
 }
   claim @usable_pulses == @pulses.size and @latest == @pulses.last()
+  claim @sent.value() == sum_sent(@pulses) and @heard.value() == sum_heard(@pulses)
+  claim @squares.value() == sum_squares(@pulses) and @products.value() == sum_products(@pulses)
+
+spec fn sum_sent(pulses: [Pulse]) -> Int { pulses.sum(pulse => pulse.sent) }
+spec fn sum_heard(pulses: [Pulse]) -> Int { pulses.sum(pulse => pulse.heard) }
+spec fn sum_squares(pulses: [Pulse]) -> Int { pulses.sum(pulse => pulse.sent * pulse.sent) }
+spec fn sum_products(pulses: [Pulse]) -> Int { pulses.sum(pulse => pulse.sent * pulse.heard) }
+
+// Whether there are two usable pulses, and on the whole the clock reads more at the later ones.
+pub spec fn Fit.can_estimate(self) -> Bool {
+  @usable_pulses >= 2
+    and @usable_pulses * sum_products(@pulses) > sum_sent(@pulses) * sum_heard(@pulses)
+}
 
 // At the show time t, the module's clock reads (start + rise * t) / run.
 pub type Estimate { start: Integer, rise: Integer, run: Integer }
+  claim @rise.value() > 0
 
 pub fn Fit.new() -> Fit {
   claim result.usable_pulses == 0 and result.latest is none
@@ -47,10 +61,10 @@ pub fn Fit.new() -> Fit {
   Fit {}
 }
 
-// Adds the pulse if it's usable, which means later than the last usable one on both clocks. So a
-// repeated pulse or a stopped clock can't pass for two pulses, and the line always slopes upward.
+// Adds the pulse if it's usable, which means sent later than the last usable one, so a repeat can't
+// pass for two pulses. When it was heard doesn't count, since choosing by that would skew the line.
 pub fn Fit.add(edit self, pulse: Pulse) {
-  claim if old @latest is some(last) and (pulse.sent <= last.sent or pulse.heard <= last.heard) {
+  claim if old @latest is some(last) and pulse.sent <= last.sent {
     @usable_pulses == old @usable_pulses and @latest == old @latest
   } else {
     @usable_pulses == old @usable_pulses + 1 and @latest == pulse
@@ -62,7 +76,7 @@ pub fn Fit.add(edit self, pulse: Pulse) {
     @pulses == old @pulses + [pulse]
   }
 
-  if @latest is some(last) and (pulse.sent <= last.sent or pulse.heard <= last.heard) { return }
+  if @latest is some(last) and pulse.sent <= last.sent { return }
 
   @latest = pulse
   @usable_pulses += 1
@@ -73,15 +87,19 @@ pub fn Fit.add(edit self, pulse: Pulse) {
   @products.add(i128(pulse.sent) * pulse.heard)
 }
 
+// Returns none if there are too few pulses, or the clock didn't advance.
 pub fn Fit.estimate(self) -> Estimate? {
-  claim (result is none) == (@usable_pulses < 2)
+  claim (result is not none) == @can_estimate()
 
   if @usable_pulses < 2 { return none }
   (sent, heard) = (@sent.total(), @heard.total())
   (squares, products) = (@squares.total(), @products.total())
+  rise = products.mul_int(@usable_pulses).sub(sent.mul(heard))
+  if rise.sign() <= 0 { return none }
+
   Estimate {
     start: heard.mul(squares).sub(sent.mul(products)),
-    rise: products.mul_int(@usable_pulses).sub(sent.mul(heard)),
+    rise,
     run: squares.mul_int(@usable_pulses).sub(sent.mul(sent)),
   }
 }

@@ -19,13 +19,18 @@ test "two pulses give the offset and the drift" {
 test "fewer than two usable pulses give no estimate" {
   expect fit_of([]).estimate() is none
 
-  // The second pulse is a repeat, a second timing, out of order, or from a clock that didn't go on.
-  second = each((10, 10), (10, 11), (5, 20), (20, 10), (20, 9))
+  // The second pulse is a repeat, a second timing or out of order.
+  second = each((10, 10), (10, 11), (5, 20))
   expect fit_of([(10, 10), second]).estimate() is none
 }
 
+test "a clock that stands still or goes back gives no estimate" {
+  expect fit_of([(10, 10), each((20, 10), (20, 9))]).estimate() is none
+  expect fit_of([(10, 10), (20, 50), each((30, 10), (30, 9))]).estimate() is none
+}
+
 test "a pulse that isn't usable doesn't change the estimate" {
-  expect estimate_of([(0, 0), (10, 10), (10, 500), (20, 3), (30, 30)]).correct(1000) == 1000
+  expect estimate_of([(0, 0), (10, 10), (10, 500), (5, 3), (30, 30)]).correct(1000) == 1000
 }
 
 test "a day of pulses on a clock that's 31 years out is corrected to the microsecond" {

@@ -51,7 +51,7 @@ pub spec fn is_unchecked(cue: Cue, position: Size, answers: [Answers]) -> Bool {
 
 // Whether the module was estimated, has no fault, and would fire each of its cues on time.
 pub spec fn is_good(show: Show, module: Size, said: Answers, tolerance: Tolerance) -> Bool {
-  said.fit.usable_pulses >= 2 and said.fault is none and every position, cue in show.cues {
+  said.fit.can_estimate() and said.fault is none and every position, cue in show.cues {
     cue.owner != module
       or (corrected_time(said, position) is some(time)
         and not is_further(time, cue.time, tolerance))
@@ -73,8 +73,8 @@ spec fn is_right(judgment: Judgment, show: Show, answers: Answers, tolerance: To
   show.cues.get(judgment.cue) is some(cue) and match judgment.verdict {
     :within(time) => corrected == time and not is_further(time, cue.time, tolerance)
     :flagged(time) => corrected == time and is_further(time, cue.time, tolerance)
-    :unestimated => answers.fit.usable_pulses < 2
-    :no_fire_time => answers.fit.usable_pulses >= 2 and corrected is none
+    :unestimated => not answers.fit.can_estimate()
+    :no_fire_time => answers.fit.can_estimate() and corrected is none
   }
 }
 
@@ -101,10 +101,12 @@ fn judge_module(show: Show, module: Size, answers: Answers, tolerance: Tolerance
   // A cue is flagged exactly when its corrected time is further off than the tolerance.
   claim every judgment in result.judgments { is_right(judgment, show, answers, tolerance) }
 
+  claim (result.estimate is not none) == answers.fit.can_estimate()
+
   // With fewer than two usable pulses, the module is unestimated, and so are all of its cues.
-  claim (result.estimate is none) == (answers.fit.usable_pulses < 2)
   claim if answers.fit.usable_pulses < 2 {
-    every judgment in result.judgments { judgment.verdict is :unestimated }
+    result.estimate is none
+      and every judgment in result.judgments { judgment.verdict is :unestimated }
   }
 
   claim result.passes() == is_good(show, module, answers, tolerance)
@@ -135,7 +137,7 @@ pub fn judge(show: Show, answers: [Answers], tolerance: Tolerance) -> List<Findi
 
   claim every module, finding in result {
     finding.passes() == is_good(show, module, answers[module], tolerance)
-      and (finding.estimate is none) == (answers[module].fit.usable_pulses < 2)
+      and (finding.estimate is not none) == answers[module].fit.can_estimate()
   }
 
   // A show that passes has no module or cue that's unchecked, and no cue that's off.

@@ -36,6 +36,15 @@ test "jitter within the tolerance passes, even if it's more than the time betwee
   })
 }
 
+test "a module whose clock has stopped is unestimated, though it hears every pulse" with scenarios {
+  with_files(one_cue, "module,drift_ppm\nnorth,-1000000\n", () => {
+    run = run_command("check script field")
+    expect run.exit_code == 1
+    expect run.stdout.lines()[1].words().list().join(" ")
+      == "north 3/3 - - 1 unestimated, clock didn't advance"
+  })
+}
+
 test "each process is sent its arming message, the script, the pulses and a disarm" with scenarios {
   with_files("{one_cue}1,south,0.25\n", "module\nnorth\nsouth\n", () => {
     for _ in 0..2 {
@@ -132,11 +141,7 @@ fn Model.run_alone(self, input: Str) -> Said {
   for line in run_command(command, input: input).stdout.lines() {
     [_, key, local] =
       line.words().map(word => word.to_int() else 0) else panic("it has three words")
-    if line.starts_with("fire") {
-      said.fired[key] = local
-    } else if said.pulses.all(((_, heard)) => heard < local) {
-      said.pulses.push((key, local))
-    }
+    if line.starts_with("fire") { said.fired[key] = local } else { said.pulses.push((key, local)) }
   }
 
   said
@@ -150,6 +155,11 @@ fn Said.corrected(self, cue: Int) -> (i128, i128) {
   run = n * @pulses.sum(pulse => i128(pulse.0) * pulse.0) - sum_x * sum_x
   rise = n * @pulses.sum(pulse => i128(pulse.0) * pulse.1) - sum_x * sum_y
   (sum_x * rise + (n * @fired[cue] - sum_y) * run, n * rise)
+}
+
+// Whether the line through its pulses slopes upward.
+fn Said.advances(self) -> Bool {
+  @pulses.sum(((sent, heard)) => @pulses.sum(other => i128(sent - other.0) * (heard - other.1))) > 0
 }
 
 // Rounds to the nearest. A tie may go either way, so there it takes the report's side.
@@ -199,7 +209,7 @@ test "matches an exact model, with drift, jitter and loss" (
       for cue, (owner, _, _) in cues {
         if owner != module { continue }
         start = "m{module} q{cue} {Seconds.units(times[cue])}"
-        if said.pulses.size < 2 {
+        if not said.advances() {
           unchecked.push("{start} module unestimated")
           continue
         }
@@ -217,6 +227,8 @@ test "matches an exact model, with drift, jitter and loss" (
       off = flagged.size - flagged_before
       outcome = if said.pulses.size < 2 {
         "unestimated"
+      } else if not said.advances() {
+        "unestimated, clock didn't advance"
       } else if off > 0 {
         "{off} flagged"
       } else {

@@ -68,7 +68,11 @@ fn result_text(finding: Finding) -> Text {
   var problems = List<Text>()
   flagged = finding.judgments.count(judgment => judgment.verdict is :flagged(_))
   missing = finding.judgments.count(judgment => judgment.verdict is :no_fire_time)
-  if finding.estimate is none { problems.push("unestimated") }
+  if finding.estimate is none {
+    problems.push("unestimated")
+    if finding.usable_pulses >= 2 { problems.push("clock didn't advance") }
+  }
+
   if flagged > 0 { problems.push("{flagged} flagged") }
   if missing > 0 { problems.push("{missing} not checked") }
   if finding.fault is some(fault) { problems.push(fault_text(fault)) }
@@ -168,7 +172,8 @@ pub fn Report.new(
     row is [name, _, _, _, _, outcome]
       and name == show.modules[module].name
       and (outcome == "within tolerance") == is_good(show, module, answers[module], tolerance)
-      and outcome.starts_with("unestimated") == (answers[module].fit.usable_pulses < 2)
+      and outcome.starts_with("unestimated") == not answers[module].fit.can_estimate()
+      and (answers[module].fit.usable_pulses >= 2 or outcome.starts_with("unestimated"))
   }
 
   claim result.passes == every module, said in answers { is_good(show, module, said, tolerance) }

@@ -17,7 +17,7 @@ pub spec fn events_of(calls: [CallOf<Field.next_event>], module: Int) -> [Event]
   }
 }
 
-// A pulse is usable if it was broadcast, and is later on both clocks than the last usable one.
+// A pulse is usable if it was broadcast, and was sent later than the last usable one.
 pub spec fn usable_pulses(events: [Event], broadcast: Broadcast, module: Size) -> [Pulse] {
   // Whatever the rule, no pulse is made up, and none is counted twice.
   claim every pulse in result {
@@ -30,7 +30,7 @@ pub spec fn usable_pulses(events: [Event], broadcast: Broadcast, module: Size) -
   last = events.last() else return []
   earlier = usable_pulses(events[..events.size - 1], broadcast, module)
   :replied(:sync(sent, heard)) = last else return earlier
-  is_stale = earlier.last() is some(latest) and not (sent > latest.sent and heard > latest.heard)
+  is_stale = earlier.last() is some(latest) and sent <= latest.sent
   if broadcast.sends_pulse(module, sent) and not is_stale {
     earlier + [Pulse { sent, heard }]
   } else {
