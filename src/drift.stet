@@ -55,6 +55,19 @@ pub spec fn Fit.can_estimate(self) -> Bool {
 pub type Estimate { start: Integer, rise: Integer, run: Integer }
   claim @rise.value() > 0
 
+// The least-squares line is the one whose errors add up to 0, both as they are and when each is
+// weighted by the time at which its pulse was sent.
+spec fn Estimate.fits(self, pulses: [Pulse]) -> Bool {
+  (start, rise, run) = (@start.value(), @rise.value(), @run.value())
+  start * pulses.size + rise * sum_sent(pulses) == run * sum_heard(pulses)
+    and start * sum_sent(pulses) + rise * sum_squares(pulses) == run * sum_products(pulses)
+}
+
+// Whether the clock reads `local` within half a microsecond of this show time.
+spec fn Estimate.reads(self, local: Int, time: Int) -> Bool {
+  2 * (@start.value() + @rise.value() * time - @run.value() * local).abs() <= @rise.value()
+}
+
 pub fn Fit.new() -> Fit {
   claim result.usable_pulses == 0 and result.latest is none
 
@@ -90,6 +103,7 @@ pub fn Fit.add(edit self, pulse: Pulse) {
 // Returns none if there are too few pulses, or the clock didn't advance.
 pub fn Fit.estimate(self) -> Estimate? {
   claim (result is not none) == @can_estimate()
+  claim if result is some(line) { line.fits(@pulses) }
 
   if @usable_pulses < 2 { return none }
   (sent, heard) = (@sent.total(), @heard.total())
@@ -116,6 +130,8 @@ pub fn Estimate.drift_ppm(self) -> F64 { @over_run(@rise.sub(@run).mul_int(1_000
 // Returns the show time at which the module's clock reads `local`, to the nearest microsecond. It's
 // none if that's over 100,000 years away, as it may be for a clock that has all but stopped.
 pub fn Estimate.correct(self, local: LocalTime) -> CorrectedTime? {
+  claim if result is some(time) { @reads(local, time) }
+
   time = @run.mul_int(local).sub(@start).div_rounded(@rise, :half_even)
     else panic("the line slopes upward")
   CorrectedTime.of(try time.to_int())
