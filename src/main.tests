@@ -45,6 +45,19 @@ test "a module whose clock has stopped is unestimated, though it hears every pul
   })
 }
 
+// In the 100 s after the first pulse, the clock gains 20 ms, so it gets to each cue before the
+// next.
+test "a fast clock fires early, even if the cue is at a pulse or just after one" with scenarios {
+  script = "cue,module,time_s\n1,north,99.999\n2,north,100\n3,north,100.005\n"
+  with_files(script, "module,drift_ppm\nnorth,200\n", () => {
+    expect rows_of(run_command("check script field --sync-every 100s").stdout, "Flagged") == [
+      "north 1 99.999000 99.979004 -19.996",
+      "north 2 100.000000 99.980004 -19.996",
+      "north 3 100.005000 99.985003 -19.997",
+    ]
+  })
+}
+
 test "each process is sent its arming message, the script, the pulses and a disarm" with scenarios {
   with_files("{one_cue}1,south,0.25\n", "module\nnorth\nsouth\n", () => {
     for _ in 0..2 {
