@@ -1,3 +1,5 @@
+import ./units { Millis, Seconds }
+
 fn replies_to(hardware: Hardware, messages: [Message]) -> List<Reply> {
   var module = Simulator(hardware), replies = List<Reply>()
   for message in messages { replies.append(module.receive(message)) }
@@ -78,6 +80,45 @@ test "a module's answers follow from its hardware" (
     expect replies.filter(reply => reply is :fire(fired, _) and fired == cue)
       == if is_own { expected } else { [] }
   }
+}
+
+type Gap = Int where 1 <= it <= 1000
+type Instant = Int where 0 <= it <= 1000
+
+// Returns what the module's clock reads at each pulse that it hears, and as it fires its one cue.
+fn timings(hardware: Hardware, time: ShowTime, gap: Gap) -> (List<(Int, Int)>, Int) {
+  pulses = List.filled_by(time / gap + 2, n => Message.sync(n * gap))
+  var heard = List<(Int, Int)>(), fired = List<Int>()
+  for reply in replies_to(
+    hardware,
+    [Message.arm(0), :cue(0, 0, time)] + pulses + [Message.disarm],
+  ) {
+    match reply {
+      :sync(sent, local) => heard.push((sent, local))
+      :fire(_, local) => fired.push(local)
+    }
+  }
+
+  [once] = fired else panic("a cue fires once")
+  (heard, once)
+}
+
+// A module that has heard a pulse is run again, and goes deaf at a later one.
+test "a pulse can't change a firing that came before it, and never leaves an overdue cue waiting" (
+  hardware: Hardware,
+  jitter: u8,
+  time: Instant,
+  gap: Gap,
+  cut: u8,
+) {
+  hearing = Hardware { ..hardware, jitter_ms: Millis.units(jitter), delay_ms: 0, deaf_from_s: none }
+  (heard, fired) = timings(hearing, time, gap)
+  if heard.size < 2 or time < heard[0].0 { return }
+
+  (sent, local) = heard[1 + cut % (heard.size - 1)]
+  (_, fired_if_deaf) = timings(Hardware { ..hearing, deaf_from_s: Seconds.units(sent) }, time, gap)
+  if fired_if_deaf < local { expect fired == fired_if_deaf }
+  if time <= sent and heard.map(pulse => pulse.1).is_sorted() { expect fired <= local }
 }
 
 test "a module takes cues only while it's armed" {
