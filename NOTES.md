@@ -29,8 +29,11 @@
 - The estimate is the least-squares line through the usable pulses, and corrected times are rounded
   to the microsecond before they're judged. A cue exactly at the tolerance passes.
 - Pulses start at 0 and end with the first one after the last cue.
-- Every module gets the whole script, and fires only its own cues. One that has heard no pulse
-  fires when its own clock reads the scripted time.
+- Every module gets the whole script, and fires only its own cues. It fires a cue as soon as its
+  count gets there, even if a pulse was about to set it right, and at once if a pulse shows that the
+  cue is overdue.
+- A cue that's scripted before the first pulse that its module hears fires when the module's own
+  clock reads the scripted time.
 - A cue is "not checked", and not "flagged", if its module is unestimated, gave no fire time for it
   or more than one, or gave one that corrects to over 100,000 years away.
 - A module has a fault if it can't be started, crashes, is killed, is stopped by the terminal, times

@@ -17,7 +17,7 @@ pub type Simulator {
   phase: Phase = :unarmed,
   rng: random.Rng = random.new(0),
   waiting: Heap<(ShowTime, Size)> = Heap(),  // Its cues that haven't fired, earliest first.
-  lead: Int = 0,  // How far ahead of the show its clock was, at the last pulse that it heard.
+  lead: Int? = none,  // How far ahead of the show its clock was, at the last pulse that it heard.
 }
 
 pub fn Simulator.new(hardware: Hardware) -> Simulator { Simulator { hardware } }
@@ -35,19 +35,25 @@ fn Simulator.hear(edit self, sent: PulseTime) -> LocalTime? {
   @hardware.offset_ms.units + sent + gained + jitter
 }
 
-// Fires the cues that are due before this pulse, and then listens for it.
-fn Simulator.advance(edit self, sent: PulseTime) -> List<Reply> {
+// Fires the cues that are scripted before `end`. Any that are scripted before `now` are overdue,
+// and fire at once.
+fn Simulator.fire_before(edit self, end: Int, now: PulseTime = 0) -> List<Reply> {
   var replies = List<Reply>()
-  while @waiting.peek() is some((time, cue)) and time < sent {
-    replies.push(:fire(cue, time + @lead + @hardware.delay_ms.units))
+  while @waiting.peek() is some((time, cue)) and time < end {
+    replies.push(:fire(cue, max(time, now) + (@lead else 0) + @hardware.delay_ms.units))
     _ = @waiting.pop((a, b) => a < b)
   }
 
-  if @hear(sent) is some(heard) {
-    @lead = heard - sent
-    replies.push(:sync(sent, heard))
-  }
+  replies
+}
 
+// If it hears the pulse, fires the cues that its count has already reached, and counts afresh.
+fn Simulator.advance(edit self, sent: PulseTime) -> List<Reply> {
+  heard = @hear(sent) else return []
+  var replies = @fire_before(if @lead is some(lead) { heard - lead } else { sent })
+  @lead = heard - sent
+  replies.push(:sync(sent, heard))
+  replies.append(@fire_before(sent + 1, now: sent))
   replies
 }
 
@@ -64,7 +70,10 @@ pub fn Simulator.receive(edit self, message: Message) -> List<Reply> {
       if owner == module { @waiting.push((time, cue), (a, b) => a < b) }
     }
     (:armed(_), :sync(sent)) => return @advance(sent)
-    (:armed(_), :disarm) => @phase = :disarmed
+    (:armed(_), :disarm) => {
+      @phase = :disarmed
+      return @fire_before(Int.max_value())  // No more pulses can change when these would fire.
+    }
   }
 
   []

@@ -22,11 +22,22 @@ const short_show: List<Message> = [
 test "a module fires its own cues, counting from the last pulse" {
   expect replies_to(Hardware { offset_ms: -7, drift_ppm: 100, delay_ms: 0.002 }, short_show) == [
     :sync(0, -7_000),
+    :fire(2, 993_002),
     :sync(1_000_000, 993_100),
-    :fire(2, 993_102),
     :sync(2_000_000, 1_993_200),
     :fire(0, 2_493_202),
     :sync(3_000_000, 2_993_300),
+  ]
+}
+
+test "a slow clock fires an overdue cue as soon as it hears a pulse" {
+  expect replies_to(Hardware { drift_ppm: -600_000 }, short_show) == [
+    :sync(0, 0),
+    :sync(1_000_000, 400_000),
+    :fire(2, 400_000),
+    :sync(2_000_000, 800_000),
+    :sync(3_000_000, 1_200_000),
+    :fire(0, 1_200_000),
   ]
 }
 
@@ -45,6 +56,20 @@ test "jitter and loss are as large as the hardware says" {
   expect errors.min() == -2 and errors.max() == 2
 }
 
+// Returns the local time at which a cue comes due, for a module that heard these pulses.
+fn due_at(heard: [(PulseTime, LocalTime)], time: ShowTime) -> Int {
+  if heard.all(pulse => pulse.0 > time) { return time }
+
+  var due = Int.max_value()
+  for (sent, local) in heard {
+    if due < local { break }
+    if time <= sent { return local }
+    due = local + (time - sent)
+  }
+
+  due
+}
+
 // The whole program's model takes a module's answers as given, so this checks them.
 test "a module's answers follow from its hardware" (
   hardware: Hardware,
@@ -58,7 +83,8 @@ test "a module's answers follow from its hardware" (
     messages.push(:cue(cue, if is_own { module } else { Int(module) + 1 }, time))
   }
 
-  replies = replies_to(hardware, messages + pulses.map(sent => Message.sync(sent)))
+  messages += pulses.map(sent => Message.sync(sent)) + [Message.disarm]
+  replies = replies_to(hardware, messages)
   heard =
     replies.filter_map(reply => if reply is :sync(sent, local) { (sent, local) } else { none })
 
@@ -75,8 +101,7 @@ test "a module's answers follow from its hardware" (
   }
 
   for cue, (is_own, time) in cues {
-    (sent, local) = heard.last_where(pulse => pulse.0 <= time) else (0, 0)
-    expected: List<Reply> = [:fire(cue, local + (time - sent) + hardware.delay_ms.units)]
+    expected: List<Reply> = [:fire(cue, due_at(heard, time) + hardware.delay_ms.units)]
     expect replies.filter(reply => reply is :fire(fired, _) and fired == cue)
       == if is_own { expected } else { [] }
   }

@@ -20,11 +20,15 @@ echo 'FAIL: 18,000 cues within 10 ms, 2,000 flagged, 0 not checked. 900 of 1,000
   diff - summary
 [ "$(grep -cE '^m[0-9]*0 +q' out)" = 2000 ]
 
-# The latest cue that a script can hold, on the most extreme clocks.
+# The latest cue that a script can hold, on the most extreme clocks. The fast one gets there halfway
+# between two pulses, and the slow one is set right by the pulse that comes with the cue.
 printf 'cue,module,time_s\n1,fast,1000000000\n1,slow,1000000000\n' > script.csv
 printf 'module,offset_ms,drift_ppm\nfast,1000000000000,1000000\nslow,-1000000000000,-500000\n' > field.csv
-"$PROGRAM" check script.csv field.csv --sync-every 1000s --tolerance 1ms > out
-grep -q '^PASS: 2 cues' out
+code=0
+"$PROGRAM" check script.csv field.csv --sync-every 1000s --tolerance 0s > out || code=$?
+[ "$code" = 1 ]
+grep -qE '^fast +1 +1000000000\.000000 +999999500\.000000 +-500000\.000$' out
+grep -q '^slow .* within tolerance$' out
 
 # With a pulse every microsecond, that would never end, so the modules are stopped.
 code=0
