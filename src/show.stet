@@ -67,6 +67,9 @@ pub fn parse_field(text: Str) -> List<Module> {
     }
   }
 
+  // No row is skipped. The other two calls read the header and find the end.
+  claim if succeeds { csv.Reader.next.calls.size == result.size + 2 }
+
   var reader = open(text), modules = List<Module>(), names = Set<Text>()
   optional_columns = csv.column_names<Hardware>()
 
@@ -80,6 +83,7 @@ pub fn parse_field(text: Str) -> List<Module> {
   allow_missing: List<Str> = optional_columns.map(column => column[..])
   options = csv.RecordOptions { allow_missing, trim_cells: true }
   while reader.next() {
+    invariant csv.Reader.next.calls.size == modules.size + 1
     invariant every module in modules { names.has(module.name) }
 
     name = reader.decode<ModuleRow>(options).module
@@ -100,6 +104,9 @@ pub fn parse_script(text: Str, take modules: List<Module>) -> Show {
     result.modules == modules and not result.cues.is_empty() and result.has_distinct_cues()
   }
 
+  // No row is skipped. The other two calls read the header and find the end.
+  claim if succeeds { csv.Reader.next.calls.size == result.cues.size + 2 }
+
   var positions = Map<Text, Size>()
   for position, module in modules {
     invariant every name, at in positions { modules.get(at)?.name == name }
@@ -109,6 +116,7 @@ pub fn parse_script(text: Str, take modules: List<Module>) -> Show {
 
   var reader = open(text), cues = List<Cue>(), seen = Set<(Size, Text)>()
   while reader.next() {
+    invariant csv.Reader.next.calls.size == cues.size + 1
     invariant every cue in cues {
       modules.get(cue.owner) is some(module)
         and positions.get(module.name) == cue.owner
