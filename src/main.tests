@@ -325,6 +325,18 @@ test "a module that the system refuses to start is reported with the reason" wit
   })
 }
 
+test "whatever fails, a late cue is never passed and the check doesn't crash" with scenarios {
+  with_files("{one_cue}2,south,1\n", "module,delay_ms\nnorth,0\nsouth,11\n", () => {
+    run = simulate(() => run_command("check script field --timeout 5s"))
+    expect run.exit_code != 0 and run.exit_code != 101
+    expect not run.stdout.contains("PASS")
+    if run.exit_code == 1 {
+      expect not run.stdout.lines()[2].ends_with("within tolerance")
+      expect run.stdout.contains("\nFAIL: ")
+    }
+  })
+}
+
 test "a reply may arrive in pieces" with scenarios {
   with_files(one_cue, "module\nnorth\n", () => {
     steps: List<exec.ScriptStep> = [
