@@ -303,6 +303,16 @@ test "a process that goes wrong fails the show, and the others are still checked
   })
 }
 
+test "a module may take as long as --timeout says, and no longer" with scenarios {
+  (timeout, outcome) = each(("29s", "timed out"), ("31s", "within tolerance"))
+  with_files(one_cue, "module\nnorth\n", () => {
+    steps: List<exec.ScriptStep> = [:stdout("{pulses}fire 0 1500000\n"), :sleep(30s)]
+    Exec.register("/proc/self/exe", Script { steps })
+    run = run_command("check script field --timeout {timeout}")
+    expect run.stdout.lines()[1].ends_with("1  {outcome}")
+  })
+}
+
 test "a module that's killed by a signal fails the show, though its answers were good"
     with scenarios {
   with_files(one_cue, "module\nnorth\n", () => {
