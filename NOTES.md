@@ -1,11 +1,22 @@
 # Notes
 
 ## Open questions
+- **Are two pulses always enough?** The spec draws the line at two, and so does the program. But two
+  jittery pulses that are close together give a poor estimate for a cue minutes later. With 0.2 ms of
+  jitter, two pulses a second apart and a cue at 3 minutes, 22% of modules that are 15 ms late pass,
+  and 73% of those that are 2 ms late are flagged. Jitter can also make a stopped clock look like a
+  very slow one, which passes if it has no cues. The report shows how many pulses each estimate rests
+  on. The alternative is to call a cue "not checked" when the estimate is too unsure to judge it.
 - **When does a module fire?** The spec doesn't say how a module times a cue. Here it counts on its
   own clock from the last pulse that it heard, so drift shows up where pulses are lost.
-- **Are two pulses always enough?** The spec draws the line at two, and so does the program. But two
-  jittery pulses that are close together give a poor estimate for a cue minutes later, which may
-  then be wrongly flagged or wrongly passed. The report shows how many pulses each estimate rests on.
+- **What does a module do before its first pulse?** Here, a cue that's scripted before that pulse is
+  timed by the module's own clock, and later ones wait for the pulse. A real module might fire
+  nothing until then, so that those cues are late, or trust its clock for all of them, so that one
+  that's ahead fires early. Either would flag some cues that now pass, if the first pulse is lost.
+- **Should the checking machine's limits fail a module?** They do now. If `--jobs` is too high for
+  the open files allowed, or the machine is too busy to meet `--timeout`, good modules are reported
+  with a fault and the exit code is 1. A lower `--jobs` cures both. The alternative is to try those
+  modules again with fewer at once, or to exit with 3.
 - **What is the tolerance?** The spec gives no number. It's 10 ms unless the crew sets another.
 
 ## Rules that must always hold
@@ -42,11 +53,13 @@
   the show fails. The report gives only its first fault.
 - A module with no cues is still run, and fails the show if it's unestimated or has a fault.
 - Modules are listed in the field's order, and each one's cues in the script's order.
-- A control character in a name is printed as U+FFFD, so a name can't add a line to the report.
-- Jitter and loss are random, but the same files and options give the same report. A module's luck
-  depends on its position in the field.
+- A control character in a name is printed as U+FFFD, so a name can't add a line to the report. Names
+  are compared byte for byte, so two that differ only in such characters look the same there.
+- Jitter and loss are random, but the same files and options give the same report, unless a module
+  has a fault. A module's luck depends on its position in the field.
 - Files are refused if the script is empty, a cue's module isn't in the field, a module is listed
-  twice, a module has two cues of one name, or the field has an unknown column or an empty cell
-  outside `deaf_from_s`. Two modules may use the same cue name.
+  twice, a module has two cues of one name, two columns have the same name (even ignored ones), or
+  the field has an unknown column or an empty cell outside `deaf_from_s`. Two modules may use the
+  same cue name.
 - Times are exact to the microsecond and go up to a billion seconds, and drift up to a million ppm
   either way. A number that's finer or larger is refused, and never rounded.
