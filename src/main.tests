@@ -58,6 +58,94 @@ test "a fast clock fires early, even if the cue is at a pulse or just after one"
   })
 }
 
+// This cue would fire 17.898 ms early, but the jitter hides that.
+test "two pulses don't pass a cue that's three minutes later" with scenarios {
+  script = "cue,module,time_s\n1,north,180\n"
+  with_files(script, "module,drift_ppm,jitter_ms,deaf_from_s\nnorth,100,0.2,2\n", () => {
+    expect run_command("check script field") == CommandResult {
+      exit_code: 1,
+      stdout: """
+        MODULE  PULSES  OFFSET (ms)  DRIFT (ppm)  CUES  RESULT
+        north    2/182       +0.099        -32.0     1  1 not checked
+
+        Not checked:
+        MODULE  CUE  SCRIPTED (s)  REASON
+        north   1      180.000000  too long after its last pulse
+
+        FAIL: 0 cues within 10 ms, 0 flagged, 1 not checked. 0 of 1 module passed.
+
+        """,
+    }
+  })
+}
+
+test "a cue exactly three spans after the last pulse is checked, and a later one isn't"
+    with scenarios {
+  script = "cue,module,time_s\n1,north,4\n2,south,4.000001\n"
+  with_files(script, "module,deaf_from_s\nnorth,2\nsouth,2\n", () => {
+    expect run_command("check script field") == CommandResult {
+      exit_code: 1,
+      stdout: """
+        MODULE  PULSES  OFFSET (ms)  DRIFT (ppm)  CUES  RESULT
+        north      2/6        0.000          0.0     1  within tolerance
+        south      2/6        0.000          0.0     1  1 not checked
+
+        Not checked:
+        MODULE  CUE  SCRIPTED (s)  REASON
+        south   2        4.000001  too long after its last pulse
+
+        FAIL: 1 cue within 10 ms, 0 flagged, 1 not checked. 1 of 2 modules passed.
+
+        """,
+    }
+  })
+}
+
+test "a cue that's out of reach is still flagged if it's outside the tolerance" with scenarios {
+  script = "cue,module,time_s\n3,hill,200\n2,hill,60\n1,hill,40\n"
+  with_files(script, "module,offset_ms,drift_ppm,deaf_from_s\nhill,250,100,11\n", () => {
+    expect run_command("check script field") == CommandResult {
+      exit_code: 1,
+      stdout: """
+        MODULE  PULSES  OFFSET (ms)  DRIFT (ppm)  CUES  RESULT
+        hill    11/202     +250.000       +100.0     3  1 flagged, 1 not checked
+
+        Flagged:
+        MODULE  CUE  SCRIPTED (s)  CORRECTED (s)  ERROR (ms)
+        hill    3      200.000000     199.981002     -18.998
+
+        Not checked:
+        MODULE  CUE  SCRIPTED (s)  REASON
+        hill    2       60.000000  too long after its last pulse
+
+        FAIL: 1 cue within 10 ms, 1 flagged, 1 not checked. 0 of 1 module passed.
+
+        """,
+    }
+  })
+}
+
+// It hears the pulses at 1 s and 3 s.
+test "a span starts at the first pulse that the module heard" with scenarios {
+  script = "cue,module,time_s\n1,north,9\n2,north,9.5\n"
+  with_files(script, "module,loss_percent,deaf_from_s\nnorth,70,4\n", () => {
+    expect run_command("check script field") == CommandResult {
+      exit_code: 1,
+      stdout: """
+        MODULE  PULSES  OFFSET (ms)  DRIFT (ppm)  CUES  RESULT
+        north     2/11        0.000          0.0     2  1 not checked
+
+        Not checked:
+        MODULE  CUE  SCRIPTED (s)  REASON
+        north   2        9.500000  too long after its last pulse
+
+        FAIL: 1 cue within 10 ms, 0 flagged, 1 not checked. 0 of 1 module passed.
+
+        """,
+    }
+  })
+}
+
 test "each process is sent its arming message, the script, the pulses and a disarm" with scenarios {
   with_files("{one_cue}1,south,0.25\n", "module\nnorth\nsouth\n", () => {
     for _ in 0..2 {
