@@ -37,6 +37,14 @@ pub spec fn is_further(time: Int, scripted: Int, tolerance: Int) -> Bool {
   time < scripted - tolerance or time > scripted + tolerance
 }
 
+// Whether the time is at most three spans after the module's last usable pulse. Its span runs from
+// its first usable pulse to its last.
+spec fn is_in_reach(answers: Answers, scripted: Int) -> Bool {
+  answers.fit.pulses.first() is some(first)
+    and answers.fit.pulses.last() is some(last)
+    and scripted - last.sent <= 3 * (last.sent - first.sent)
+}
+
 // Whether the cue's own module would fire it further from its scripted time than the tolerance.
 pub spec fn is_off(cue: Cue, position: Size, answers: [Answers], tolerance: Tolerance) -> Bool {
   answers.get(cue.owner) is some(said)
@@ -100,6 +108,11 @@ fn judge_module(show: Show, module: Size, answers: Answers, tolerance: Tolerance
 
   // A cue is flagged exactly when its corrected time is further off than the tolerance.
   claim every judgment in result.judgments { is_right(judgment, show, answers, tolerance) }
+
+  // No cue that's out of reach is judged to be within tolerance.
+  claim every judgment in result.judgments {
+    judgment.verdict is not :within(_) or is_in_reach(answers, show.cues[judgment.cue].time)
+  }
 
   claim (result.estimate is not none) == answers.fit.can_estimate()
 

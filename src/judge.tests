@@ -57,6 +57,29 @@ test "a cue exactly at the tolerance passes, and one a microsecond further is fl
   expect not passes(findings)
 }
 
+type Jitter = Int where -200 <= it <= 200
+
+// The clock is perfect, so the cue really is 13 ms off, and only the jitter could hide that.
+test "0.2 ms of jitter never passes a cue that's 3 ms outside the tolerance, however far on it is" (
+  jitters: List<Jitter>,
+  first_second: u8,
+  is_late: Bool,
+) {
+  var fit = drift.Fit()
+  for n, jitter in jitters {
+    sent = (first_second + n) * 1_000_000
+    fit.add(Pulse { sent, heard: sent + jitter })
+  }
+
+  for n in 0..200 {
+    time = (first_second + n * n) * 1_000_000
+    show = Show { modules: [Module { name: "a" }], cues: [Cue { name: "1", owner: 0, time }] }
+    var said = Answers { fit }
+    said.add_fire_time(0, time + if is_late { 13_000 } else { -13_000 })
+    expect not passes(judge(show, [said], 10_000))
+  }
+}
+
 test "a module with fewer than two pulses is unestimated, even if it would fire on time" {
   findings = judge_with(1, answers_with(each(0, 1), [(1, 1_000_000)]))
   expect findings[1].estimate is none
