@@ -1,12 +1,6 @@
 # Notes
 
 ## Open questions
-- **Are two pulses always enough?** The spec draws the line at two, and so does the program. But two
-  jittery pulses that are close together give a poor estimate for a cue minutes later. With 0.2 ms of
-  jitter, two pulses a second apart and a cue at 3 minutes, 22% of modules that are 15 ms late pass,
-  and 73% of those that are 2 ms late are flagged. Jitter can also make a stopped clock look like a
-  very slow one, which passes if it has no cues. The report shows how many pulses each estimate rests
-  on. The alternative is to call a cue "not checked" when the estimate is too unsure to judge it.
 - **When does a module fire?** The spec doesn't say how a module times a cue. Here it counts on its
   own clock from the last pulse that it heard, so drift shows up where pulses are lost.
 - **What does a module do before its first pulse?** Here, a cue that's scripted before that pulse is
@@ -31,6 +25,8 @@
 7. A module is judged only on what it returned itself, and one that has a fault fails the show.
 8. Each cue that's flagged or not checked is listed exactly once, under its own module.
 9. The exit code of a check is 0 only if its report was printed and says PASS.
+10. No cue is reported as within tolerance if it's more than three spans after its module's last
+    usable pulse.
 
 ## Other rules
 - A pulse is usable if it's one of the show's, and was sent later than the module's last usable
@@ -46,7 +42,8 @@
 - A cue that's scripted before the first pulse that its module hears fires when the module's own
   clock reads the scripted time.
 - A cue is "not checked", and not "flagged", if its module is unestimated, gave no fire time for it
-  or more than one, or gave one that corrects to over 100,000 years away.
+  or more than one, or gave one that corrects to over 100,000 years away. It keeps that reason
+  if it's out of reach too.
 - A module has a fault if it can't be started, crashes, is killed, is stopped by the terminal, times
   out, sends a line that's unreadable or cut short, fires a cue twice, or answers for a pulse or a
   cue that isn't its to answer. Its other answers are still judged, and so are the other modules, but

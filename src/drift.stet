@@ -1,7 +1,7 @@
 // Estimates a module's clock offset and drift, as the least-squares line through its sync pulses.
 // The arithmetic is exact, since rounding would build up over a long show.
 import big { Integer }
-import ./units { CorrectedTime, LocalTime, PulseTime }
+import ./units { CorrectedTime, LocalTime, PulseTime, ShowTime }
 
 pub data Pulse { sent: PulseTime, heard: LocalTime }
 
@@ -29,6 +29,7 @@ fn Sum.add(edit self, amount: i128) {
 // The pulses so far, as running sums, so a long show takes no more memory.
 pub type Fit {
   pub readonly usable_pulses: Size = 0,
+  earliest: Pulse? = none,
   pub readonly latest: Pulse? = none,
   sent: Sum = Sum {},
   heard: Sum = Sum {},
@@ -36,7 +37,8 @@ pub type Fit {
   products: Sum = Sum {},
   pub readonly pulses: ProofOnly<List<Pulse>> = proof_only([]),  // Those that are in the sums.
 }
-  claim @usable_pulses == @pulses.size and @latest == @pulses.last()
+  claim @usable_pulses == @pulses.size
+  claim @earliest == @pulses.first() and @latest == @pulses.last()
   claim @sent.value() == sum_sent(@pulses) and @heard.value() == sum_heard(@pulses)
   claim @squares.value() == sum_squares(@pulses) and @products.value() == sum_products(@pulses)
 
@@ -91,6 +93,7 @@ pub fn Fit.add(edit self, pulse: Pulse) {
 
   if @latest is some(last) and pulse.sent <= last.sent { return }
 
+  if @earliest is none { @earliest = pulse }
   @latest = pulse
   @usable_pulses += 1
   @pulses = proof_only(@pulses + [pulse])
@@ -98,6 +101,15 @@ pub fn Fit.add(edit self, pulse: Pulse) {
   @heard.add(pulse.heard)
   @squares.add(i128(pulse.sent) * pulse.sent)
   @products.add(i128(pulse.sent) * pulse.heard)
+}
+
+// How far past its last pulse an estimate is trusted. A span is from the first pulse to the last.
+const spans_in_reach = 3
+
+// Whether the pulses can vouch for a cue at this time. Further on, jitter could hide its error.
+pub fn Fit.reaches(self, time: ShowTime) -> Bool {
+  (some(first), some(last)) = (@earliest, @latest) else return false
+  time <= last.sent + spans_in_reach * (last.sent - first.sent)
 }
 
 // Returns none if there are too few pulses, or the clock didn't advance.

@@ -1,6 +1,6 @@
 // Decides, from what the modules said, whether each cue would fire on time.
 import ./answers { Answers, Fault }
-import ./drift { Estimate }
+import ./drift { Estimate, Fit }
 import ./show { Cue, Show }
 import ./units { CorrectedTime, LocalTime, ShowTime }
 
@@ -12,6 +12,7 @@ pub type Verdict =
   | flagged(CorrectedTime)
   | unestimated   // Its module's clock is unknown.
   | no_fire_time  // Its module gave no time for it that could be corrected.
+  | out_of_reach  // It seems on time, but is too long after its module's last pulse to be sure.
 
 // `cue` is a position in the script.
 pub data Judgment { cue: Size, verdict: Verdict }
@@ -52,17 +53,25 @@ pub spec fn is_off(cue: Cue, position: Size, answers: [Answers], tolerance: Tole
     and is_further(time, cue.time, tolerance)
 }
 
-// Whether there's no telling when the cue's own module would fire it.
-pub spec fn is_unchecked(cue: Cue, position: Size, answers: [Answers]) -> Bool {
-  not (answers.get(cue.owner) is some(said) and corrected_time(said, position) is not none)
+// Whether there's no telling if the cue's own module would fire it on time.
+pub spec fn is_unchecked(
+  cue: Cue,
+  position: Size,
+  answers: [Answers],
+  tolerance: Tolerance,
+) -> Bool {
+  not (answers.get(cue.owner) is some(said)
+    and corrected_time(said, position) is some(time)
+    and (is_further(time, cue.time, tolerance) or is_in_reach(said, cue.time)))
 }
 
-// Whether the module was estimated, has no fault, and would fire each of its cues on time.
+// Whether the module was estimated, has no fault, and has each of its cues in reach and on time.
 pub spec fn is_good(show: Show, module: Size, said: Answers, tolerance: Tolerance) -> Bool {
   said.fit.can_estimate() and said.fault is none and every position, cue in show.cues {
     cue.owner != module
       or (corrected_time(said, position) is some(time)
-        and not is_further(time, cue.time, tolerance))
+        and not is_further(time, cue.time, tolerance)
+        and is_in_reach(said, cue.time))
   }
 }
 
@@ -72,30 +81,38 @@ pub spec fn times_flagged(judgments: [Judgment], cue: Int) -> Int {
 
 pub spec fn times_unchecked(judgments: [Judgment], cue: Int) -> Int {
   judgments.count(
-    judgment => judgment.cue == cue and judgment.verdict is :unestimated | :no_fire_time
+    judgment => judgment.cue == cue
+      and judgment.verdict is :unestimated | :no_fire_time | :out_of_reach
   )
 }
 
 spec fn is_right(judgment: Judgment, show: Show, answers: Answers, tolerance: Tolerance) -> Bool {
   corrected = corrected_time(answers, judgment.cue)
   show.cues.get(judgment.cue) is some(cue) and match judgment.verdict {
-    :within(time) => corrected == time and not is_further(time, cue.time, tolerance)
+    :within(time) => corrected == time
+      and not is_further(time, cue.time, tolerance)
+      and is_in_reach(answers, cue.time)
     :flagged(time) => corrected == time and is_further(time, cue.time, tolerance)
     :unestimated => not answers.fit.can_estimate()
     :no_fire_time => answers.fit.can_estimate() and corrected is none
+    :out_of_reach => corrected is some(time)
+      and not is_further(time, cue.time, tolerance)
+      and not is_in_reach(answers, cue.time)
   }
 }
 
 fn judge_cue(
   scripted: ShowTime,
   fired: LocalTime?,
+  fit: Fit,
   estimate: Estimate?,
   tolerance: Tolerance,
 ) -> Verdict {
   clock = estimate else return :unestimated
   local = fired else return :no_fire_time
   corrected = clock.correct(local) else return :no_fire_time
-  if (corrected - scripted).abs() > tolerance { :flagged(corrected) } else { :within(corrected) }
+  if (corrected - scripted).abs() > tolerance { return :flagged(corrected) }
+  if fit.reaches(scripted) { :within(corrected) } else { :out_of_reach }
 }
 
 fn judge_module(show: Show, module: Size, answers: Answers, tolerance: Tolerance) -> Finding {
@@ -133,7 +150,7 @@ fn judge_module(show: Show, module: Size, answers: Answers, tolerance: Tolerance
     }
 
     if cue.owner != module { continue }
-    verdict = judge_cue(cue.time, answers.fire_time(position), estimate, tolerance)
+    verdict = judge_cue(cue.time, answers.fire_time(position), answers.fit, estimate, tolerance)
     judgments.push(Judgment { cue: position, verdict })
   }
 
@@ -162,6 +179,7 @@ pub fn judge(show: Show, answers: [Answers], tolerance: Tolerance) -> List<Findi
     every position, cue in show.cues {
       corrected_time(answers[cue.owner], position) is some(time)
         and not is_further(time, cue.time, tolerance)
+        and is_in_reach(answers[cue.owner], cue.time)
     }
   }
 
@@ -173,7 +191,7 @@ pub fn judge(show: Show, answers: [Answers], tolerance: Tolerance) -> List<Findi
     times_flagged(judgments, position)
         == if is_off(cue, position, answers, tolerance) { 1 } else { 0 }
       and times_unchecked(judgments, position)
-        == if is_unchecked(cue, position, answers) { 1 } else { 0 }
+        == if is_unchecked(cue, position, answers, tolerance) { 1 } else { 0 }
   }
 
   var findings = List<Finding>()

@@ -18,7 +18,7 @@ fn small_show() -> Show {
 fn answers_with(pulses: Size, fired: [(Size, ShowTime)]) -> Answers {
   var answers = Answers {}
   for n in 0..pulses {
-    answers.fit.add(Pulse { sent: n * 1000, heard: 5_000_000 + n * 2000 })
+    answers.fit.add(Pulse { sent: n * 1_000_000, heard: 5_000_000 + n * 2_000_000 })
   }
 
   for (cue, time) in fired { answers.add_fire_time(cue, 5_000_000 + 2 * time) }

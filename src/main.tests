@@ -263,6 +263,12 @@ fn Said.advances(self) -> Bool {
   @pulses.sum(((sent, heard)) => @pulses.sum(other => i128(sent - other.0) * (heard - other.1))) > 0
 }
 
+// Whether the time is more than three spans after its last pulse.
+fn Said.is_out_of_reach(self, time: Int) -> Bool {
+  (first, last) = (@pulses[0].0, @pulses[@pulses.size - 1].0)
+  time - last > 3 * (last - first)
+}
+
 // Rounds to the nearest. A tie may go either way, so there it takes the report's side.
 fn nearest(numerator: i128, denominator: i128, prefers: fn(Int) -> Bool) -> Int {
   above = Int((2 * numerator + denominator).floor_div(2 * denominator))
@@ -306,7 +312,7 @@ test "matches an exact model, with drift, jitter and loss" (
     var flagged = List<Text>(), unchecked = List<Text>(), passed = 0
     for module, model in modules {
       said = model.run_alone("arm {module}\n{messages}disarm\n")
-      flagged_before = flagged.size
+      (flagged_before, unchecked_before) = (flagged.size, unchecked.size)
       for cue, (owner, _, _) in cues {
         if owner != module { continue }
         start = "m{module} q{cue} {Seconds.units(times[cue])}"
@@ -322,16 +328,24 @@ test "matches an exact model, with drift, jitter and loss" (
           denominator,
           above => flagged_row(start, times[cue], above, tolerance) == shown_row,
         )
-        if flagged_row(start, times[cue], time, tolerance) is some(row) { flagged.push(row) }
+        if flagged_row(start, times[cue], time, tolerance) is some(row) {
+          flagged.push(row)
+        } else if said.is_out_of_reach(times[cue]) {
+          unchecked.push("{start} too long after its last pulse")
+        }
       }
 
-      off = flagged.size - flagged_before
+      (off, unsure) = (flagged.size - flagged_before, unchecked.size - unchecked_before)
       outcome = if said.pulses.size < 2 {
         "unestimated"
       } else if not said.advances() {
         "unestimated, clock didn't advance"
+      } else if off > 0 and unsure > 0 {
+        "{off} flagged, {unsure} not checked"
       } else if off > 0 {
         "{off} flagged"
+      } else if unsure > 0 {
+        "{unsure} not checked"
       } else {
         "within tolerance"
       }

@@ -67,14 +67,14 @@ fn result_text(finding: Finding) -> Text {
 
   var problems = List<Text>()
   flagged = finding.judgments.count(judgment => judgment.verdict is :flagged(_))
-  missing = finding.judgments.count(judgment => judgment.verdict is :no_fire_time)
+  unchecked = finding.judgments.count(judgment => judgment.verdict is :no_fire_time | :out_of_reach)
   if finding.estimate is none {
     problems.push("unestimated")
     if finding.usable_pulses >= 2 { problems.push("clock didn't advance") }
   }
 
   if flagged > 0 { problems.push("{flagged} flagged") }
-  if missing > 0 { problems.push("{missing} not checked") }
+  if unchecked > 0 { problems.push("{unchecked} not checked") }
   if finding.fault is some(fault) { problems.push(fault_text(fault)) }
   problems.join(", ")
 }
@@ -126,6 +126,7 @@ fn cue_rows(show: Show, findings: [Finding]) -> CueRows {
         }
         :unestimated => rows.unchecked.push(row + ["module unestimated"])
         :no_fire_time => rows.unchecked.push(row + ["no usable fire time"])
+        :out_of_reach => rows.unchecked.push(row + ["too long after its last pulse"])
       }
     }
   }
@@ -161,7 +162,7 @@ pub fn Report.new(
 
   claim every position, cue in show.cues {
     times_listed(result.unchecked, show, cue)
-      == if is_unchecked(cue, position, answers) { 1 } else { 0 }
+      == if is_unchecked(cue, position, answers, tolerance) { 1 } else { 0 }
   }
 
   claim are_all_cues(result.flagged, show) and are_all_cues(result.unchecked, show)

@@ -1,7 +1,7 @@
 import ./answers { Answers }
 import ./drift { Pulse }
 import ./show { Cue, Module }
-import ./units { LocalTime }
+import ./units { LocalTime, ShowTime }
 
 // The answers of a module whose clock read these times at 0 s and 1 s.
 fn answers_with(heard: [LocalTime], fired: [(Size, LocalTime)], fault: Fault? = none) -> Answers {
@@ -11,11 +11,11 @@ fn answers_with(heard: [LocalTime], fired: [(Size, LocalTime)], fault: Fault? = 
   answers
 }
 
-// Makes a show whose cues are all at 0.5 s and have these owners, and reports on it.
-fn report_on(names: [Text], owners: [Size], answers: [Answers]) -> Text {
+// Makes a show whose cues are all at one time and have these owners, and reports on it.
+fn report_on(names: [Text], owners: [Size], answers: [Answers], time: ShowTime = 500_000) -> Text {
   show = Show {
     modules: names.map(name => Module { name }),
-    cues: List.filled_by(owners.size, n => Cue { name: "q{n}", owner: owners[n], time: 500_000 }),
+    cues: List.filled_by(owners.size, n => Cue { name: "q{n}", owner: owners[n], time }),
   }
 
   Report(show, answers, 2, 2500).text()
@@ -55,6 +55,32 @@ test "cues that are flagged or weren't checked are listed by module" {
     c       q4       0.500000  module unestimated
 
     FAIL: 1 cue within 2.5 ms, 2 flagged, 2 not checked. 0 of 3 modules passed.
+
+    """
+}
+
+test "a cue that's out of reach gets that reason only if nothing else is wrong with it" {
+  answers = [
+    answers_with([0, 1_000_000], [(0, 5_002_500), (1, 5_002_501)]),
+    answers_with([0], [(3, 5_000_000)]),
+  ]
+
+  expect report_on(["a", "b"], [0, 0, 0, 1], answers, time: 5_000_000) == """
+    MODULE  PULSES  OFFSET (ms)  DRIFT (ppm)  CUES  RESULT
+    a          2/2        0.000          0.0     3  1 flagged, 2 not checked
+    b          1/2            -            -     1  unestimated
+
+    Flagged:
+    MODULE  CUE  SCRIPTED (s)  CORRECTED (s)  ERROR (ms)
+    a       q1       5.000000       5.002501      +2.501
+
+    Not checked:
+    MODULE  CUE  SCRIPTED (s)  REASON
+    a       q0       5.000000  too long after its last pulse
+    a       q2       5.000000  no usable fire time
+    b       q3       5.000000  module unestimated
+
+    FAIL: 0 cues within 2.5 ms, 1 flagged, 3 not checked. 0 of 2 modules passed.
 
     """
 }
