@@ -146,6 +146,34 @@ test "a span starts at the first pulse that the module heard" with scenarios {
   })
 }
 
+// It hears the pulses at 1 s and 3 s.
+test "a cue that's due before its module has heard a pulse is late" with scenarios {
+  script = "cue,module,time_s\n1,north,0.5\n2,north,0.995\n3,north,3.5\n"
+  with_files(script, "module,loss_percent\nnorth,70\n", () => {
+    expect run_command("check script field") == CommandResult {
+      exit_code: 1,
+      stdout: """
+        MODULE  PULSES  OFFSET (ms)  DRIFT (ppm)  CUES  RESULT
+        north      2/5        0.000          0.0     3  1 flagged
+
+        Flagged:
+        MODULE  CUE  SCRIPTED (s)  CORRECTED (s)  ERROR (ms)
+        north   1        0.500000       1.000000    +500.000
+
+        FAIL: 2 cues within 10 ms, 1 flagged, 0 not checked. 0 of 1 module passed.
+
+        """,
+    }
+  })
+}
+
+test "a module that hears no pulse is unestimated, and has no fault" with scenarios {
+  with_files(one_cue, "module,loss_percent\nnorth,100\n", () => {
+    expect run_command("check script field").stdout.lines()[1].words().list().join(" ")
+      == "north 0/3 - - 1 unestimated"
+  })
+}
+
 test "each process is sent its arming message, the script, the pulses and a disarm" with scenarios {
   with_files("{one_cue}1,south,0.25\n", "module\nnorth\nsouth\n", () => {
     for _ in 0..2 {
@@ -494,6 +522,26 @@ test "a module answers on standard output" with scenarios {
     input = "arm 0\ncue 0 0 500000\nsync 0\nsync 1000000\ndisarm\n"
     expect run_command("module --offset-ms -2 --drift-ppm 50", input: input)
       == CommandResult { stdout: "sync 0 -2000\nfire 0 498000\nsync 1000000 998050\n" }
+  })
+}
+
+test "a module fires its overdue cues at the first pulse that it hears, earliest first"
+    with scenarios {
+  with_files("", "", () => {
+    input = "arm 0\ncue 0 0 1100000\ncue 1 0 500000\nsync 1000000\ndisarm\n"
+    expect run_command("module --offset-ms=250 --delay-ms=2", input: input)
+      == CommandResult { stdout: "sync 1000000 1250000\nfire 1 1252000\nfire 0 1352000\n" }
+
+    several = "arm 0\ncue 0 0 7\ncue 1 0 9\ncue 2 0 3\nsync 9\ndisarm\n"
+    expect run_command("module", input: several)
+      == CommandResult { stdout: "sync 9 9\nfire 2 9\nfire 0 9\nfire 1 9\n" }
+  })
+}
+
+test "a module that hears no pulse fires nothing, even at the disarm" with scenarios {
+  with_files("", "", () => {
+    input = "arm 0\ncue 0 0 500000\nsync 0\nsync 1000000\ndisarm\n"
+    expect run_command("module --deaf-from-s=0", input: input) == CommandResult {}
   })
 }
 
