@@ -146,6 +146,23 @@ test "a pulse can't change a firing that came before it, and never leaves an ove
   if time <= sent and heard.map(pulse => pulse.1).is_sorted() { expect fired <= local }
 }
 
+// The cues and pulses come in any order.
+test "a module fires no cue before it has heard a pulse" (
+  hardware: Hardware,
+  steps: [(Bool, ShowTime)],
+) {
+  var messages: List<Message> = [:arm(0)]
+  for n, (is_cue, time) in steps {
+    messages.push(if is_cue { :cue(n, 0, time) } else { :sync(time) })
+  }
+
+  replies = replies_to(hardware, messages + [Message.disarm])
+  for n, reply in replies {
+    :fire(_, fired) = reply else continue
+    expect replies[..n].any(earlier => earlier is :sync(_, heard) and heard <= fired)
+  }
+}
+
 test "a module takes cues only while it's armed" {
   expect replies_to(Hardware {}, [:cue(0, 0, 0)]) fails :not_armed
   expect replies_to(Hardware {}, [:arm(0), :disarm, :cue(0, 0, 0)]) fails :not_armed
