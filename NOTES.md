@@ -3,10 +3,6 @@
 ## Open questions
 - **When does a module fire?** The spec doesn't say how a module times a cue. Here it counts on its
   own clock from the last pulse that it heard, so drift shows up where pulses are lost.
-- **What does a module do before its first pulse?** Here, a cue that's scripted before that pulse is
-  timed by the module's own clock, and later ones wait for the pulse. A real module might fire
-  nothing until then, so that those cues are late, or trust its clock for all of them, so that one
-  that's ahead fires early. Either would flag some cues that now pass, if the first pulse is lost.
 - **Should the checking machine's limits fail a module?** They do now. If `--jobs` is too high for
   the open files allowed, or the machine is too busy to meet `--timeout`, good modules are reported
   with a fault and the exit code is 1. A lower `--jobs` cures both. The alternative is to try those
@@ -27,6 +23,7 @@
 9. The exit code of a check is 0 only if its report was printed and says PASS.
 10. No cue is reported as within tolerance if it's more than three spans after its module's last
     usable pulse.
+11. A simulated module fires no cue before it has heard a pulse.
 
 ## Other rules
 - A pulse is usable if it's one of the show's, and was sent later than the module's last usable
@@ -39,8 +36,9 @@
 - Every module gets the whole script, and fires only its own cues. It fires a cue as soon as its
   count gets there, even if a pulse was about to set it right, and at once if a pulse shows that the
   cue is overdue.
-- A cue that's scripted before the first pulse that its module hears fires when the module's own
-  clock reads the scripted time.
+- Overdue cues fire earliest first, at the first pulse that a module hears as at any later one. A cue
+  that's already overdue when it's sent, which `check` never does, is timed at the last pulse heard.
+- A module that hears no pulse fires nothing, even at the disarm. It's unestimated, and has no fault.
 - A cue is "not checked", and not "flagged", if its module is unestimated, gave no fire time for it
   or more than one, or gave one that corrects to over 100,000 years away. It keeps that reason
   if it's out of reach too.

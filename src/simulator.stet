@@ -1,6 +1,7 @@
 // A simulated firing module. It times each of its cues on its own clock, counting from the last
 // sync pulse that it heard. Show time moves on with each pulse that's sent, so nothing waits.
 import random
+import ./drift { Pulse }
 import ./protocol { Message, Reply }
 import ./show { Hardware }
 import ./units { LocalTime, PulseTime, ShowTime }
@@ -17,7 +18,7 @@ pub type Simulator {
   phase: Phase = :unarmed,
   rng: random.Rng = random.new(0),
   waiting: Heap<(ShowTime, Size)> = Heap(),  // Its cues that haven't fired, earliest first.
-  lead: Int? = none,  // How far ahead of the show its clock was, at the last pulse that it heard.
+  last_heard: Pulse? = none,
 }
 
 pub fn Simulator.new(hardware: Hardware) -> Simulator { Simulator { hardware } }
@@ -35,12 +36,13 @@ fn Simulator.hear(edit self, sent: PulseTime) -> LocalTime? {
   @hardware.offset_ms.units + sent + gained + jitter
 }
 
-// Fires the cues that are scripted before `end`. Any that are scripted before `now` are overdue,
-// and fire at once.
-fn Simulator.fire_before(edit self, end: Int, now: PulseTime = 0) -> List<Reply> {
+// Fires the cues that are scripted before `end`, counting from the last pulse that it heard. Any
+// that are scripted before that pulse are overdue, and fire at once.
+fn Simulator.fire_before(edit self, end: Int) -> List<Reply> {
+  pulse = @last_heard else return []  // It doesn't know that the show has begun.
   var replies = List<Reply>()
   while @waiting.peek() is some((time, cue)) and time < end {
-    replies.push(:fire(cue, max(time, now) + (@lead else 0) + @hardware.delay_ms.units))
+    replies.push(:fire(cue, pulse.heard + max(time - pulse.sent, 0) + @hardware.delay_ms.units))
     _ = @waiting.pop((a, b) => a < b)
   }
 
@@ -50,10 +52,11 @@ fn Simulator.fire_before(edit self, end: Int, now: PulseTime = 0) -> List<Reply>
 // If it hears the pulse, fires the cues that its count has already reached, and counts afresh.
 fn Simulator.advance(edit self, sent: PulseTime) -> List<Reply> {
   heard = @hear(sent) else return []
-  var replies = @fire_before(if @lead is some(lead) { heard - lead } else { sent })
-  @lead = heard - sent
+  var replies = List<Reply>()
+  if @last_heard is some(last) { replies = @fire_before(last.sent + (heard - last.heard)) }
+  @last_heard = Pulse { sent, heard }
   replies.push(:sync(sent, heard))
-  replies.append(@fire_before(sent + 1, now: sent))
+  replies.append(@fire_before(sent + 1))
   replies
 }
 

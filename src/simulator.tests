@@ -44,8 +44,15 @@ test "a slow clock fires an overdue cue as soon as it hears a pulse" {
 test "a module that goes deaf carries on by its own clock" {
   expect replies_to(Hardware { offset_ms: 7, drift_ppm: 100, deaf_from_s: 1 }, short_show)
     == [:sync(0, 7_000), :fire(2, 1_007_000), :fire(0, 2_507_000)]
-  expect replies_to(Hardware { offset_ms: 7, loss_percent: 100 }, short_show)
-    == [:fire(2, 1_000_000), :fire(0, 2_500_000)]
+}
+
+test "a module that loses every pulse fires nothing" {
+  expect replies_to(Hardware { offset_ms: 7, loss_percent: 100 }, short_show).is_empty()
+}
+
+test "a cue that's already overdue when it's sent fires at the last pulse, and not before" {
+  expect replies_to(Hardware {}, [:arm(0), :sync(9), :cue(0, 0, 5), :disarm])
+    == [:sync(9, 9), :fire(0, 9)]
 }
 
 test "jitter and loss are as large as the hardware says" {
@@ -58,8 +65,6 @@ test "jitter and loss are as large as the hardware says" {
 
 // Returns the local time at which a cue comes due, for a module that heard these pulses.
 fn due_at(heard: [(PulseTime, LocalTime)], time: ShowTime) -> Int {
-  if heard.all(pulse => pulse.0 > time) { return time }
-
   var due = Int.max_value()
   for (sent, local) in heard {
     if due < local { break }
@@ -101,9 +106,12 @@ test "a module's answers follow from its hardware" (
   }
 
   for cue, (is_own, time) in cues {
-    expected: List<Reply> = [:fire(cue, due_at(heard, time) + hardware.delay_ms.units)]
-    expect replies.filter(reply => reply is :fire(fired, _) and fired == cue)
-      == if is_own { expected } else { [] }
+    var expected = List<Reply>()
+    if is_own and not heard.is_empty() {
+      expected.push(:fire(cue, due_at(heard, time) + hardware.delay_ms.units))
+    }
+
+    expect replies.filter(reply => reply is :fire(fired, _) and fired == cue) == expected
   }
 }
 
@@ -111,7 +119,7 @@ type Gap = Int where 1 <= it <= 1000
 type Instant = Int where 0 <= it <= 1000
 
 // Returns what the module's clock reads at each pulse that it hears, and as it fires its one cue.
-fn timings(hardware: Hardware, time: ShowTime, gap: Gap) -> (List<(Int, Int)>, Int) {
+fn timings(hardware: Hardware, time: ShowTime, gap: Gap) -> (List<(Int, Int)>, List<Int>) {
   pulses = List.filled_by(time / gap + 2, n => Message.sync(n * gap))
   var heard = List<(Int, Int)>(), fired = List<Int>()
   for reply in replies_to(
@@ -124,8 +132,8 @@ fn timings(hardware: Hardware, time: ShowTime, gap: Gap) -> (List<(Int, Int)>, I
     }
   }
 
-  [once] = fired else panic("a cue fires once")
-  (heard, once)
+  expect fired.size == if heard.is_empty() { 0 } else { 1 }
+  (heard, fired)
 }
 
 // A module that has heard a pulse is run again, and goes deaf at a later one.
@@ -138,12 +146,12 @@ test "a pulse can't change a firing that came before it, and never leaves an ove
 ) {
   hearing = Hardware { ..hardware, jitter_ms: Millis.units(jitter), delay_ms: 0, deaf_from_s: none }
   (heard, fired) = timings(hearing, time, gap)
-  if heard.size < 2 or time < heard[0].0 { return }
+  if heard.size < 2 { return }
 
   (sent, local) = heard[1 + cut % (heard.size - 1)]
   (_, fired_if_deaf) = timings(Hardware { ..hearing, deaf_from_s: Seconds.units(sent) }, time, gap)
-  if fired_if_deaf < local { expect fired == fired_if_deaf }
-  if time <= sent and heard.map(pulse => pulse.1).is_sorted() { expect fired <= local }
+  if fired_if_deaf[0] < local { expect fired == fired_if_deaf }
+  if time <= sent and heard.map(pulse => pulse.1).is_sorted() { expect fired[0] <= local }
 }
 
 // The cues and pulses come in any order.
