@@ -18,10 +18,14 @@ pub type Simulator {
   phase: Phase = :unarmed,
   rng: random.Rng = random.new(0),
   waiting: Heap<(ShowTime, Size)> = Heap(),  // Its cues that haven't fired, earliest first.
-  last_heard: Pulse? = none,
+  pub readonly last_heard: Pulse? = none,
 }
 
-pub fn Simulator.new(hardware: Hardware) -> Simulator { Simulator { hardware } }
+pub fn Simulator.new(hardware: Hardware) -> Simulator {
+  claim result.last_heard is none
+
+  Simulator { hardware }
+}
 
 pub fn Simulator.is_disarmed(self) -> Bool { @phase is :disarmed }
 
@@ -60,8 +64,24 @@ fn Simulator.advance(edit self, sent: PulseTime) -> List<Reply> {
   replies
 }
 
+// Whether each firing comes after a pulse was heard, both in the replies and on the module's clock.
+// `earlier` is a pulse from before these replies.
+spec fn fires_after_pulse(replies: [Reply], earlier: Pulse?) -> Bool {
+  every n, reply in replies {
+    if reply is :fire(_, time) {
+      (earlier is some(pulse) and pulse.heard <= time)
+        or any at in 0..n { replies[at] is :sync(_, heard) and heard <= time }
+    }
+  }
+}
+
 // Acts on a message, and returns the module's replies.
 pub fn Simulator.receive(edit self, message: Message) -> List<Reply> {
+  // It fires no cue before it has heard a pulse, and counts only from one that it has answered.
+  claim if succeeds { fires_after_pulse(result, old @last_heard) }
+  claim @last_heard == old @last_heard
+    or (succeeds and @last_heard is some(pulse) and result.has(:sync(pulse.sent, pulse.heard)))
+
   match (@phase, message) {
     (:unarmed, :arm(module)) => {
       @phase = :armed(module)
