@@ -45,6 +45,26 @@ test "a module whose clock has stopped is unestimated, though it hears every pul
   })
 }
 
+test "a stopped clock is named as such with just two pulses" with scenarios {
+  script = "cue,module,time_s\n1,north,0.5\n"
+  with_files(script, "module,drift_ppm\nnorth,-1000000\n", () => {
+    expect run_command("check script field") == CommandResult {
+      exit_code: 1,
+      stdout: """
+        MODULE  PULSES  OFFSET (ms)  DRIFT (ppm)  CUES  RESULT
+        north      2/2            -            -     1  unestimated, clock didn't advance
+
+        Not checked:
+        MODULE  CUE  SCRIPTED (s)  REASON
+        north   1        0.500000  module unestimated
+
+        FAIL: 0 cues within 10 ms, 0 flagged, 1 not checked. 0 of 1 module passed.
+
+        """,
+    }
+  })
+}
+
 // In the 100 s after the first pulse, the clock gains 20 ms, so it gets to each cue before the
 // next.
 test "a fast clock fires early, even if the cue is at a pulse or just after one" with scenarios {

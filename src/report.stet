@@ -42,7 +42,14 @@ spec fn are_all_cues(rows: [Row], show: Show) -> Bool {
   }
 }
 
+// Whether a problem's first two letters tell it apart from "clock didn't advance".
+spec fn is_other_problem(text: Str) -> Bool {
+  text.size >= 2 and (text[0] != 'c' or text[1] != 'l')
+}
+
 fn fault_text(fault: Fault) -> Text {
+  claim is_other_problem(result)
+
   match fault {
     :bad_reply => "gave a bad reply"
     :not_started(reason) => "couldn't be started ({reason})"
@@ -62,6 +69,8 @@ fn signed(number: Str) -> Text {
 fn result_text(finding: Finding) -> Text {
   claim (result == "within tolerance") == finding.passes()
   claim result.starts_with("unestimated") == (finding.estimate is none)
+  claim result.starts_with("unestimated, clock didn't advance")
+    == (finding.estimate is none and finding.usable_pulses >= 2)
 
   if finding.passes() { return "within tolerance" }
 
@@ -76,6 +85,13 @@ fn result_text(finding: Finding) -> Text {
   if flagged > 0 { problems.push("{flagged} flagged") }
   if unchecked > 0 { problems.push("{unchecked} not checked") }
   if finding.fault is some(fault) { problems.push(fault_text(fault)) }
+
+  // With too few pulses, what follows "unestimated" can't be taken for a stopped clock.
+  prove problems.size < 2 or problems.join(", ").starts_with(problems[0] + ", " + problems[1])
+  prove if finding.estimate is none and finding.usable_pulses < 2 and problems.size >= 2 {
+    is_other_problem(problems[1])
+  }
+
   problems.join(", ")
 }
 
@@ -175,6 +191,8 @@ pub fn Report.new(
       and (outcome == "within tolerance") == is_good(show, module, answers[module], tolerance)
       and outcome.starts_with("unestimated") == not answers[module].fit.can_estimate()
       and (answers[module].fit.usable_pulses >= 2 or outcome.starts_with("unestimated"))
+      and outcome.starts_with("unestimated, clock didn't advance")
+        == (answers[module].fit.usable_pulses >= 2 and not answers[module].fit.can_estimate())
   }
 
   claim result.passes == every module, said in answers { is_good(show, module, said, tolerance) }
