@@ -1,13 +1,7 @@
 # Notes
 
 ## Open questions
-- **When does a module fire?** The spec doesn't say how a module times a cue. Here it counts on its
-  own clock from the last pulse that it heard, so drift shows up where pulses are lost.
-- **Should the checking machine's limits fail a module?** They do now. If `--jobs` is too high for
-  the open files allowed, or the machine is too busy to meet `--timeout`, good modules are reported
-  with a fault and the exit code is 1. A lower `--jobs` cures both. The alternative is to try those
-  modules again with fewer at once, or to exit with 3.
-- **What is the tolerance?** The spec gives no number. It's 10 ms unless the crew sets another.
+None.
 
 ## Rules that must always hold
 1. A module is armed before it's sent any cue.
@@ -32,8 +26,10 @@
   usable pulses is flat or slopes down.
 - The estimate is the least-squares line through the usable pulses, and corrected times are rounded
   to the microsecond before they're judged. A cue exactly at the tolerance passes.
+- The default tolerance is 10 ms.
 - Pulses start at 0 and end with the first one after the last cue.
-- Every module gets the whole script, and fires only its own cues. It fires a cue as soon as its
+- Every module gets the whole script, and fires only its own cues.
+- A module times a cue from the last pulse that it heard, on its own clock. It fires as soon as its
   count gets there, even if a pulse was about to set it right, and at once if a pulse shows that the
   cue is overdue.
 - Overdue cues fire earliest first, at the first pulse that a module hears as at any later one. A cue
@@ -46,7 +42,10 @@
   out, sends a line that's unreadable or cut short, fires a cue twice, or answers for a pulse or a
   cue that isn't its to answer. Its other answers are still judged, and so are the other modules, but
   the show fails. The report gives only its first fault.
-- A module with no cues is still run, and fails the show if it's unestimated or has a fault.
+- A module that the checking machine can't start, or times out, has a fault even if the machine is
+  to blame. It isn't tried again.
+- A module with no cues is still run. It passes if it's estimated and has no fault, however odd its
+  clock, and otherwise fails the show.
 - Modules are listed in the field's order, and each one's cues in the script's order.
 - A control character in a name is printed as U+FFFD, so a name can't add a line to the report. Names
   are compared byte for byte, so two that differ only in such characters look the same there.

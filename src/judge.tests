@@ -91,6 +91,13 @@ test "an unestimated module fails the show even if it has no cues" {
   expect not passes(judge_with(2, answers_with(1, [])))
 }
 
+test "a module with no cues passes if it's estimated, however odd its clock" {
+  var said = Answers {}
+  said.fit.add(Pulse { sent: 0, heard: 0 })
+  said.fit.add(Pulse { sent: 1_000_000, heard: each(1, 1_000_000_000_000) })
+  expect passes(judge_with(2, said))
+}
+
 test "a cue that's fired other than once has no fire time" {
   findings = judge_with(1, answers_with(2, List.filled(each(0, 2, 3), (1, 1_000_000))))
   expect findings[1].judgments == [Judgment { cue: 1, verdict: :no_fire_time }]
