@@ -14,10 +14,15 @@ None.
 6. A show is never passed if any of its cues or modules couldn't be checked.
 7. A module is judged only on what it returned itself, and one that has a fault fails the show.
 8. Each cue that's flagged or not checked is listed exactly once, under its own module.
-9. The exit code of a check is 0 only if its report was printed and says PASS.
+9. The exit code of `check` or `trim` is 0 only if its report was printed and says PASS.
 10. No cue is reported as within tolerance if it's more than three spans after its module's last
     usable pulse.
-11. A simulated module fires no cue before it has heard a pulse.
+11. A simulated module fires no cue before it has heard a pulse, whatever its trim.
+12. A module is reported as trimmed only if a dry run with that trim passed it. So, faults aside,
+    `check` on the written field, with the same script and options, passes exactly the modules that
+    `trim` counted as passed.
+13. A trim never changes the time that a cue is judged against, or another module's result.
+14. `trim` never changes a file that already exists.
 
 ## Other rules
 - A pulse is usable if it's one of the show's, and was sent later than the module's last usable
@@ -29,9 +34,11 @@ None.
 - The default tolerance is 10 ms.
 - Pulses start at 0 and end with the first one after the last cue.
 - Every module gets the whole script, and fires only its own cues.
-- A module times a cue from the last pulse that it heard, on its own clock. It fires as soon as its
-  count gets there, even if a pulse was about to set it right, and at once if a pulse shows that the
-  cue is overdue.
+- A module aims each cue earlier by its trim, and times that from the last pulse that it heard, on its
+  own clock. It fires as soon as its count gets there, even if a pulse was about to set it right, and
+  at once if a pulse shows that the cue is overdue.
+- A trim changes neither the pulses that are sent nor how they're heard, even if it aims a cue past
+  the last of them.
 - Overdue cues fire earliest first, at the first pulse that a module hears as at any later one. A cue
   that's already overdue when it's sent, which `check` never does, is timed at the last pulse heard.
 - A module that hears no pulse fires nothing, even at the disarm. It's unestimated, and has no fault.
@@ -53,7 +60,19 @@ None.
   has a fault. A module's luck depends on its position in the field.
 - Files are refused if the script is empty, a cue's module isn't in the field, a module is listed
   twice, a module has two cues of one name, two columns have the same name (even ignored ones), or
-  the field has an unknown column or an empty cell outside `deaf_from_s`. Two modules may use the
-  same cue name.
+  the field has an unknown column or an empty cell outside `deaf_from_s` and `trim_ms`. Two modules
+  may use the same cue name.
 - Times are exact to the microsecond and go up to a billion seconds, and drift up to a million ppm
   either way. A number that's finer or larger is refused, and never rounded.
+- A module's earliest and latest errors count every cue that has a corrected time, even one that's
+  out of reach, or whose module has a fault.
+- The midpoint of those errors is rounded toward zero, to the microsecond, before it's added to the
+  old trim. Errors exactly twice the tolerance apart are tried, and so is a trim of exactly 1000 ms.
+- `trim`'s second dry run starts only the modules that have a new trim to try. Each keeps its position
+  in the field, and so its luck, and gets the whole script and the whole `--timeout` again.
+- `--out` refuses a name that's taken by anything, even a folder or a link that leads nowhere. A file
+  that appears while the modules run is left alone too, and then the exit code is 3.
+- The field is written before the table is printed. If it can't be written there's no table, and if
+  the table can't be printed the whole file stays.
+- The written field has each trim with three decimals and no plus sign. The rest is as it was read,
+  with its quotes, spaces and line endings, and ends with a line ending.
