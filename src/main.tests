@@ -194,8 +194,59 @@ test "a module that hears no pulse is unestimated, and has no fault" with scenar
   })
 }
 
+test "a trim moves the firing, but errors and reach go by the scripted time" with scenarios {
+  script = """
+    cue,module,time_s
+    1,north,0
+    2,north,5
+    3,barge,5
+    4,south,6.5
+    5,hill,7.5
+    6,east,9.9
+    7,west,4
+    8,west,4.2
+    """
+  field = """
+    module,delay_ms,deaf_from_s,trim_ms
+    north,14,,14
+    barge,14,,14
+    south,2,,
+    hill,2,,12.001
+    east,0,,-1000
+    west,500,2,500
+    """
+  with_files(script, field, () => {
+    expect run_command("check script field") == CommandResult {
+      exit_code: 1,
+      stdout: """
+        MODULE  PULSES  OFFSET (ms)  DRIFT (ppm)  CUES  RESULT
+        north    11/11        0.000          0.0     2  1 flagged
+        barge    11/11        0.000          0.0     1  within tolerance
+        south    11/11        0.000          0.0     1  within tolerance
+        hill     11/11        0.000          0.0     1  1 flagged
+        east     11/11        0.000          0.0     1  1 flagged
+        west      2/11        0.000          0.0     2  1 not checked
+
+        Flagged:
+        MODULE  CUE  SCRIPTED (s)  CORRECTED (s)  ERROR (ms)
+        north   1        0.000000       0.014000     +14.000
+        hill    5        7.500000       7.489999     -10.001
+        east    6        9.900000      10.900000   +1000.000
+
+        Not checked:
+        MODULE  CUE  SCRIPTED (s)  REASON
+        west    8        4.200000  too long after its last pulse
+
+        FAIL: 4 cues within 10 ms, 3 flagged, 1 not checked. 2 of 6 modules passed.
+
+        """,
+    }
+  })
+}
+
 test "each process is sent its arming message, the script, the pulses and a disarm" with scenarios {
-  with_files("{one_cue}1,south,0.25\n", "module\nnorth\nsouth\n", () => {
+  field = each("module\nnorth\nsouth\n", "module,trim_ms\nnorth,-1000\nsouth,1000\n")
+  with_files("{one_cue}1,south,0.25\n", field, () => {
     for _ in 0..2 {
       Exec.register_once("/proc/self/exe", Script { steps: [:read_to_end] })
     }
@@ -256,15 +307,19 @@ data Model {
   delay: u16,
   loss_percent: Loss,
   deaf_from_s: Second?,
+  trim: TrimMicros?,
 }
 
 type Jitter = Int where 0 <= it <= 2_000_000  // Enough to put pulses out of order.
+type TrimMicros = Int where -1_000_000 <= it <= 1_000_000
 type Loss = Int where 0 <= it <= 100
 type Second = Int where 0 <= it <= 11
 type Micros = Int where 0 <= it <= 999_999
 type Owner = Int where 0 <= it <= 2
 
-const columns = ["offset_ms", "drift_ppm", "jitter_ms", "delay_ms", "loss_percent", "deaf_from_s"]
+const columns = [
+  "offset_ms", "drift_ppm", "jitter_ms", "delay_ms", "loss_percent", "deaf_from_s", "trim_ms",
+]
 
 fn Model.cells(self) -> List<Text> {
   [
@@ -274,6 +329,7 @@ fn Model.cells(self) -> List<Text> {
     Millis.units(@delay).text(),
     "{@loss_percent}",
     @deaf_from_s.map(second => "{second}") else "",
+    @trim.map(micros => Millis.units(micros).text()) else "",
   ]
 }
 
@@ -330,7 +386,7 @@ fn rows_of(output: Str, title: Str) -> List<Text> {
   rest.cut_text("\n\n").0.lines()[1..].map(row => row.words().list().join(" "))
 }
 
-test "matches an exact model, with drift, jitter and loss" (
+test "matches an exact model, with drift, jitter, loss and trims" (
   modules: [Model; 3],
   cues: [(Owner, Second, Micros); 5],
   tolerance: u16,

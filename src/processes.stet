@@ -27,6 +27,7 @@ fn module_command(hardware: Hardware) -> Command {
   drift = exec.any_argument(hardware.drift_ppm.text())
   jitter = exec.any_argument(hardware.jitter_ms.text())
   delay = exec.any_argument(hardware.delay_ms.text())
+  trim = exec.any_argument(hardware.trim().text())
   loss = hardware.loss_percent
 
   // An empty list leaves the option out.
@@ -34,6 +35,7 @@ fn module_command(hardware: Hardware) -> Command {
   """
     /proc/self/exe module --offset-ms={offset} --drift-ppm={drift} --jitter-ms={jitter}
     --delay-ms={delay} --loss-percent={loss} --deaf-from-s={exec.any_argument(deaf_from)}
+    --trim-ms={trim}
     """
 }
 

@@ -10,8 +10,9 @@ type Offset = Millis where -1_000_000_000_000 <= it <= 1_000_000_000_000
 type Span = Millis where 0 <= it <= 1_000_000_000_000
 type Drift = Ppm where -1_000_000 <= it <= 1_000_000  // From a stopped clock to double speed.
 type Percent = Int where 0 <= it <= 100
+pub type Trim = Millis where -1000 <= it <= 1000
 
-// How a simulated module falls short of a perfect one. Only the module's own process acts on this.
+// How a simulated module differs from a perfect one. Only the module's own process acts on this.
 // The checks have to find it out from what the module reports.
 pub data Hardware {
   offset_ms: Offset = 0,      // what its clock reads when the show begins
@@ -20,10 +21,14 @@ pub data Hardware {
   delay_ms: Span = 0,         // how long it takes to fire
   loss_percent: Percent = 0,  // the chance that it misses a pulse
   deaf_from_s: Time? = none,  // when in the show it stops hearing pulses
+  trim_ms: Trim? = none,      // how much earlier it aims each cue, or if negative, later
 }
 
 pub Hardware is csv.Csv
 pub Hardware is cli.Cli
+
+// The field is optional only so that its cell may be empty.
+pub fn Hardware.trim(self) -> Trim { @trim_ms else 0 }
 
 pub data Module { name: Text, hardware: Hardware = Hardware {} }
 

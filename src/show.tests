@@ -20,11 +20,11 @@ test "a script may be in any order, have other columns, and number each module's
 }
 
 test "every row is read as it was written" (fitted: [Hardware; 3], script: [(u8, Time)]) {
-  var field = "delay_ms,module,loss_percent,deaf_from_s,drift_ppm,offset_ms,jitter_ms\n"
+  var field = "delay_ms,module,loss_percent,deaf_from_s,drift_ppm,trim_ms,offset_ms,jitter_ms\n"
   for n, one in fitted {
     deaf_from = one.deaf_from_s?.text() else ""
     field += "{one.delay_ms},m{n},{one.loss_percent},{deaf_from},"
-    field += "{one.drift_ppm},{one.offset_ms},{one.jitter_ms}\n"
+    field += "{one.drift_ppm},{one.trim_ms?.text() else ""},{one.offset_ms},{one.jitter_ms}\n"
   }
 
   var text = "time_s,module,cue\n0,m0,first\n"
@@ -45,6 +45,18 @@ test "a field with a mistake is refused" {
   expect refusal("module,jitter_ms\nnorth,-1\n").contains("jitter_ms")
   expect refusal("module,drift_ppm\nnorth,\n").contains("drift_ppm")
   expect refusal("module,drift_ppm\n ,1\n").contains("module")
+}
+
+test "a trim is up to 1000 ms either way, and is 0 if it's missing or empty" {
+  field = "module,trim_ms\na,1000\nb,-1000\nc,+0.001\nd,\ne, \n"
+  expect parse_field(field).map(module => module.hardware.trim().units)
+    == [1_000_000, -1_000_000, 1, 0, 0]
+  expect parse_field(two_modules).all(module => module.hardware.trim() == 0)
+}
+
+test "any other trim is refused" {
+  trim = each("1000.001", "-1000.001", "0.0001", "5ms", "-", "NaN", "none", "null")
+  expect refusal("module,trim_ms\nnorth,{trim}\n").contains("trim_ms")
 }
 
 test "a script with a mistake is refused" {

@@ -4,12 +4,15 @@ import random
 import ./drift { Pulse }
 import ./protocol { Message, Reply }
 import ./show { Hardware }
-import ./units { LocalTime, PulseTime, ShowTime }
+import ./units { LocalTime, PulseTime, max_micros }
 
 pub table Refusal | message: Str {
   not_armed       | "a message came while the module wasn't armed"
   already_armed   | "the module was armed twice"
 }
+
+// The show time at which a cue is aimed. A trim may put it up to a second outside the show.
+type Aim = Int where -1_000_000 <= it <= max_micros + 1_000_000
 
 type Phase = unarmed | armed(module: Size) | disarmed
 
@@ -17,7 +20,7 @@ pub type Simulator {
   hardware: Hardware,
   phase: Phase = :unarmed,
   rng: random.Rng = random.new(0),
-  waiting: Heap<(ShowTime, Size)> = Heap(),  // Its cues that haven't fired, earliest first.
+  waiting: Heap<(Aim, Size)> = Heap(),  // Its cues that haven't fired, earliest first.
   pub readonly last_heard: Pulse? = none,
 }
 
@@ -40,13 +43,13 @@ fn Simulator.hear(edit self, sent: PulseTime) -> LocalTime? {
   @hardware.offset_ms.units + sent + gained + jitter
 }
 
-// Fires the cues that are scripted before `end`, counting from the last pulse that it heard. Any
-// that are scripted before that pulse are overdue, and fire at once.
+// Fires the cues that are aimed before `end`, counting from the last pulse that it heard. Any
+// that are aimed before that pulse are overdue, and fire at once.
 fn Simulator.fire_before(edit self, end: Int) -> List<Reply> {
   pulse = @last_heard else return []  // It doesn't know that the show has begun.
   var replies = List<Reply>()
-  while @waiting.peek() is some((time, cue)) and time < end {
-    replies.push(:fire(cue, pulse.heard + max(time - pulse.sent, 0) + @hardware.delay_ms.units))
+  while @waiting.peek() is some((aim, cue)) and aim < end {
+    replies.push(:fire(cue, pulse.heard + max(aim - pulse.sent, 0) + @hardware.delay_ms.units))
     _ = @waiting.pop((a, b) => a < b)
   }
 
@@ -90,7 +93,9 @@ pub fn Simulator.receive(edit self, message: Message) -> List<Reply> {
     (_, :arm(_)) => fail Refusal.already_armed
     (:unarmed | :disarmed, _) => fail Refusal.not_armed
     (:armed(module), :cue(cue, owner, time)) => {
-      if owner == module { @waiting.push((time, cue), (a, b) => a < b) }
+      if owner == module {
+        @waiting.push((time - @hardware.trim().units, cue), (a, b) => a < b)
+      }
     }
     (:armed(_), :sync(sent)) => return @advance(sent)
     (:armed(_), :disarm) => {

@@ -1,4 +1,4 @@
-import ./units { Millis, Seconds }
+import ./units { Millis, Seconds, ShowTime }
 
 fn replies_to(hardware: Hardware, messages: [Message]) -> List<Reply> {
   var module = Simulator(hardware), replies = List<Reply>()
@@ -55,6 +55,34 @@ test "a cue that's already overdue when it's sent fires at the last pulse, and n
     == [:sync(9, 9), :fire(0, 9)]
 }
 
+test "a trim aims each cue earlier, and it's timed from the last pulse before that" {
+  expect replies_to(Hardware { drift_ppm: 100, trim_ms: 600 }, short_show) == [
+    :sync(0, 0),
+    :fire(2, 400_000),
+    :sync(1_000_000, 1_000_100),
+    :fire(0, 1_900_100),
+    :sync(2_000_000, 2_000_200),
+    :sync(3_000_000, 3_000_300),
+  ]
+}
+
+test "a cue that's aimed before the show waits for the first pulse" {
+  expect replies_to(Hardware { trim_ms: 14 }, [:arm(0), :cue(0, 0, 5), :sync(0), :disarm])
+    == [:sync(0, 0), :fire(0, 0)]
+}
+
+test "a cue that's aimed after the last pulse still fires" {
+  time = each(5, max_micros)
+  expect replies_to(Hardware { trim_ms: -1000 }, [:arm(0), :cue(0, 0, time), :sync(9), :disarm])
+    == [:sync(9, 9), :fire(0, time + 1_000_000)]
+}
+
+test "a trim doesn't change how the pulses are heard" (hardware: Hardware) {
+  untrimmed = Hardware { ..hardware, trim_ms: none }
+  expect replies_to(hardware, short_show).filter(reply => reply is :sync(_, _))
+    == replies_to(untrimmed, short_show).filter(reply => reply is :sync(_, _))
+}
+
 test "jitter and loss are as large as the hardware says" {
   pulses: List<Message> = List.filled_by(1000, n => :sync(n * 1_000_000))
   errors = replies_to(Hardware { jitter_ms: 0.002, loss_percent: 30 }, [Message.arm(0)] + pulses)
@@ -63,8 +91,8 @@ test "jitter and loss are as large as the hardware says" {
   expect errors.min() == -2 and errors.max() == 2
 }
 
-// Returns the local time at which a cue comes due, for a module that heard these pulses.
-fn due_at(heard: [(PulseTime, LocalTime)], time: ShowTime) -> Int {
+// Returns the local time at which a cue that's aimed at `time` comes due, given the pulses heard.
+fn due_at(heard: [(PulseTime, LocalTime)], time: Int) -> Int {
   var due = Int.max_value()
   for (sent, local) in heard {
     if due < local { break }
@@ -108,7 +136,8 @@ test "a module's answers follow from its hardware" (
   for cue, (is_own, time) in cues {
     var expected = List<Reply>()
     if is_own and not heard.is_empty() {
-      expected.push(:fire(cue, due_at(heard, time) + hardware.delay_ms.units))
+      aim = time - (hardware.trim_ms?.units else 0)
+      expected.push(:fire(cue, due_at(heard, aim) + hardware.delay_ms.units))
     }
 
     expect replies.filter(reply => reply is :fire(fired, _) and fired == cue) == expected
@@ -140,18 +169,26 @@ fn timings(hardware: Hardware, time: ShowTime, gap: Gap) -> (List<(Int, Int)>, L
 test "a pulse can't change a firing that came before it, and never leaves an overdue cue waiting" (
   hardware: Hardware,
   jitter: u8,
+  trim: i8,
   time: Instant,
   gap: Gap,
   cut: u8,
 ) {
-  hearing = Hardware { ..hardware, jitter_ms: Millis.units(jitter), delay_ms: 0, deaf_from_s: none }
+  hearing = Hardware {
+    ..hardware,
+    jitter_ms: Millis.units(jitter),
+    delay_ms: 0,
+    deaf_from_s: none,
+    trim_ms: Millis.units(trim),
+  }
+
   (heard, fired) = timings(hearing, time, gap)
   if heard.size < 2 { return }
 
   (sent, local) = heard[1 + cut % (heard.size - 1)]
   (_, fired_if_deaf) = timings(Hardware { ..hearing, deaf_from_s: Seconds.units(sent) }, time, gap)
   if fired_if_deaf[0] < local { expect fired == fired_if_deaf }
-  if time <= sent and heard.map(pulse => pulse.1).is_sorted() { expect fired[0] <= local }
+  if time - trim <= sent and heard.map(pulse => pulse.1).is_sorted() { expect fired[0] <= local }
 }
 
 // The cues and pulses come in any order.
