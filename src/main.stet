@@ -57,8 +57,9 @@ fn report_error(exit_code: u8, message: Str) -> u8 {
 
 // Whether these are the answers from a run of the whole show, as the options asked for it.
 spec fn is_run_of(planned: Show, answers: [Answers], pulses: Size, options: Options) -> Bool {
-  any rehearsal.rehearse(modules, broadcast, jobs) returned said {
+  any rehearsal.rehearse(modules, broadcast, jobs, left_out) returned said {
     modules == planned.modules
+      and left_out.is_empty()
       and broadcast.cues == planned.cues
       and broadcast.interval == options.sync_every.micros()
       and broadcast.pulses() == pulses

@@ -59,8 +59,14 @@ fn record(broadcast: Broadcast, module: Size, edit answers: Answers, event: Even
   }
 }
 
-// Runs up to `jobs` modules at a time, and returns each one's answers.
-pub fn rehearse(modules: [Module], broadcast: Broadcast, jobs: Jobs) -> List<Answers> {
+// Runs up to `jobs` modules at a time, and returns each one's answers. Those that are `left_out`
+// aren't started, and the others keep their positions, on which their luck depends.
+pub fn rehearse(
+  modules: [Module],
+  broadcast: Broadcast,
+  jobs: Jobs,
+  left_out: Set<Size> = Set(),
+) -> List<Answers> {
   claim if succeeds { result.size == modules.size }
 
   // A module is armed before it's sent any cue, and is sent none once it has been told to disarm.
@@ -70,13 +76,15 @@ pub fn rehearse(modules: [Module], broadcast: Broadcast, jobs: Jobs) -> List<Ans
     }
   }
 
-  // Each module is started once, with its own hardware.
+  // Each module that isn't left out is started once, with its own hardware, and no other is.
   claim before Field.start(module, hardware) {
-    modules.get(module)?.hardware == hardware and Field.start(module) never called
+    modules.get(module)?.hardware == hardware
+      and not left_out.has(module)
+      and Field.start(module) never called
   }
 
   claim if succeeds {
-    every module in 0..modules.size { Field.start(module) returned :done }
+    every module in 0..modules.size { left_out.has(module) or Field.start(module) returned :done }
   }
 
   // It's sent nothing but the broadcast, in order and with nothing left out.
@@ -99,35 +107,40 @@ pub fn rehearse(modules: [Module], broadcast: Broadcast, jobs: Jobs) -> List<Ans
   claim if succeeds {
     every module, said in result {
       events = events_of(Field.next_event.calls, module)
-      is_faithful(said, events, broadcast, module) and events.any(event => event is :ended(_))
+      is_faithful(said, events, broadcast, module)
+        and (left_out.has(module) or events.any(event => event is :ended(_)))
     }
   }
 
   var answers = List.filled(modules.size, Answers {}), sent = List.filled(modules.size, Size(0))
-  var started = 0, running = Set<Size>()
-  while started < modules.size or not running.is_empty() {
+  var next = 0, running = Set<Size>()
+  while next < modules.size or not running.is_empty() {
     invariant every module, said in answers {
       is_faithful(said, events_of(Field.next_event.calls, module), broadcast, module)
     }
 
-    invariant every module in 0..started {
-      running.has(module)
+    invariant every module in 0..next {
+      left_out.has(module)
+        or running.has(module)
         or events_of(Field.next_event.calls, module).any(event => event is :ended(_))
     }
 
-    invariant every module in 0..started { Field.start(module) returned :done }
-    invariant every Field.start(module, _) returned _ { module < started }
+    invariant every module in 0..next { left_out.has(module) or Field.start(module) returned :done }
+    invariant every Field.start(module, _) returned _ { module < next }
     invariant every module, count in sent { has_taken(broadcast, module, count) }
     invariant every module, count in sent {
       (count == 0 or Field.send(module, :arm(module)) returned :queued)
         and (count >= broadcast.size() - 1 or Field.send(module, :disarm) never called)
     }
 
-    if started < modules.size and running.size < jobs {
-      :done = Field.start(started, modules[started].hardware) else fail Interrupted {}
-      feed(broadcast, started, edit sent[started])
-      running.add(started)
-      started += 1
+    if next < modules.size and running.size < jobs {
+      if not left_out.has(next) {
+        :done = Field.start(next, modules[next].hardware) else fail Interrupted {}
+        feed(broadcast, next, edit sent[next])
+        running.add(next)
+      }
+
+      next += 1
       continue
     }
 

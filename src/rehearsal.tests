@@ -111,6 +111,25 @@ test "modules run side by side, and each one's answers are kept apart" (
   }
 }
 
+test "a module that's left out isn't started, and the others answer as they would with it" (
+  is_left_out: [Bool; 4],
+  jobs: Few,
+  seed: u8,
+) with Field = FakeField { rng: random.new(seed) } {
+  modules =
+    List.filled(4, Module { name: "", hardware: Hardware { jitter_ms: 1, loss_percent: 30 } })
+  cues = List.filled_by(4, owner => Cue { name: "", owner, time: 500 })
+  left_out = Set.of(List.filled_by(4, n => Size(n)).filter(module => is_left_out[module]))
+  partial = rehearse(modules, Broadcast(cues, 50), jobs, left_out)
+  expect Field.start.calls.size == 4 - left_out.size
+
+  whole = rehearse(modules, Broadcast(cues, 50), jobs)
+  for module, said in partial {
+    expected = if is_left_out[module] { Answers {} } else { whole[module] }
+    expect said.fit.latest == expected.fit.latest and said.fire_times == expected.fire_times
+  }
+}
+
 test "a reply about another module's cue, or about nothing that was sent, is a fault"
     with Field = FakeField {} {
   cues = [Cue { name: "", owner: 1, time: 5 }]
