@@ -12,7 +12,15 @@ pub type Verdict =
   | flagged(CorrectedTime)
   | unestimated   // Its module's clock is unknown.
   | no_fire_time  // Its module gave no time for it that could be corrected.
-  | out_of_reach  // It seems on time, but is too long after its module's last pulse to be sure.
+  // It seems on time, but is too long after the last pulse to be sure.
+  | out_of_reach(CorrectedTime)
+
+pub fn Verdict.corrected(self) -> CorrectedTime? {
+  match self {
+    :within(time) | :flagged(time) | :out_of_reach(time) => time
+    :unestimated | :no_fire_time => none
+  }
+}
 
 // `cue` is a position in the script.
 pub data Judgment { cue: Size, verdict: Verdict }
@@ -82,7 +90,7 @@ pub spec fn times_flagged(judgments: [Judgment], cue: Int) -> Int {
 pub spec fn times_unchecked(judgments: [Judgment], cue: Int) -> Int {
   judgments.count(
     judgment => judgment.cue == cue
-      and judgment.verdict is :unestimated | :no_fire_time | :out_of_reach
+      and judgment.verdict is :unestimated | :no_fire_time | :out_of_reach(_)
   )
 }
 
@@ -95,7 +103,7 @@ spec fn is_right(judgment: Judgment, show: Show, answers: Answers, tolerance: To
     :flagged(time) => corrected == time and is_further(time, cue.time, tolerance)
     :unestimated => not answers.fit.can_estimate()
     :no_fire_time => answers.fit.can_estimate() and corrected is none
-    :out_of_reach => corrected is some(time)
+    :out_of_reach(time) => corrected == time
       and not is_further(time, cue.time, tolerance)
       and not is_in_reach(answers, cue.time)
   }
@@ -112,7 +120,7 @@ fn judge_cue(
   local = fired else return :no_fire_time
   corrected = clock.correct(local) else return :no_fire_time
   if (corrected - scripted).abs() > tolerance { return :flagged(corrected) }
-  if fit.reaches(scripted) { :within(corrected) } else { :out_of_reach }
+  if fit.reaches(scripted) { :within(corrected) } else { :out_of_reach(corrected) }
 }
 
 fn judge_module(show: Show, module: Size, answers: Answers, tolerance: Tolerance) -> Finding {

@@ -76,7 +76,8 @@ fn result_text(finding: Finding) -> Text {
 
   var problems = List<Text>()
   flagged = finding.judgments.count(judgment => judgment.verdict is :flagged(_))
-  unchecked = finding.judgments.count(judgment => judgment.verdict is :no_fire_time | :out_of_reach)
+  unchecked =
+    finding.judgments.count(judgment => judgment.verdict is :no_fire_time | :out_of_reach(_))
   if finding.estimate is none {
     problems.push("unestimated")
     if finding.usable_pulses >= 2 { problems.push("clock didn't advance") }
@@ -142,7 +143,7 @@ fn cue_rows(show: Show, findings: [Finding]) -> CueRows {
         }
         :unestimated => rows.unchecked.push(row + ["module unestimated"])
         :no_fire_time => rows.unchecked.push(row + ["no usable fire time"])
-        :out_of_reach => rows.unchecked.push(row + ["too long after its last pulse"])
+        :out_of_reach(_) => rows.unchecked.push(row + ["too long after its last pulse"])
       }
     }
   }
