@@ -1,4 +1,5 @@
 // dryrun check SCRIPT FIELD [OPTIONS]
+// dryrun trim SCRIPT FIELD [OPTIONS]
 // dryrun module [HARDWARE OPTIONS]
 import children { Children }
 import cli
@@ -12,6 +13,8 @@ import ./rehearsal { Field, Jobs }
 import ./report { Report }
 import ./show { Hardware, Show }
 import ./simulator { Simulator }
+import ./trim_report { TrimReport }
+import ./trimming
 import ./units { max_micros }
 
 // Nothing reaches a module except by way of the claims on `rehearse`.
@@ -21,6 +24,7 @@ claim never uses Children.send except [Field.send]
 // Checks that a fireworks show's firing modules will fire on cue.
 type Command =
   | check(script: cli.File, field: cli.File, Options)  // run the show on simulated modules
+  | trim(script: cli.File, field: cli.File, Options)  // find a trim for each module that's off
   | module(Hardware)  // act as one simulated module, on standard input and output
 
 Command is cli.Cli
@@ -101,6 +105,23 @@ fn check(script: cli.File, field: cli.File, options: Options) -> u8 {
   if report.passes { 0 } else { 1 }
 }
 
+fn trim(script: cli.File, field: cli.File, options: Options) -> u8 {
+  planned = read_show(script, field) catch e { return report_error(2, e.message) }
+  broadcast = Broadcast(planned.cues, options.sync_every.micros())
+  advice = with Field = Processes(options.timeout) {
+    trimming.advise(planned, broadcast, options.jobs, options.tolerance.micros()) catch _ {
+      return report_error(3, "the dry run was interrupted")
+    }
+  }
+
+  report = TrimReport(planned, advice)
+  io.write_stdout(report.text()) catch e {
+    return report_error(3, "the report is incomplete: {e.unquoted()}")
+  }
+
+  if report.passes { 0 } else { 1 }
+}
+
 fn simulate_module(hardware: Hardware) {
   var module = Simulator(hardware)
   io.with_stdout(add => io.each_stdin_line(line => {
@@ -130,6 +151,7 @@ fn main() -> u8 {
   command = cli.read<Command>("dryrun") catch e { return cli.report(e) }
   match command {
     :check(script, field, options) => check(script, field, options)
+    :trim(script, field, options) => trim(script, field, options)
     :module(hardware) => run_module(hardware)
   }
 }

@@ -7,7 +7,7 @@ import ./judge {
 import ./show { Cue, Show }
 import ./units { Millis, Seconds }
 
-type Row = List<Text>
+pub type Row = List<Text>
 
 // The cells of the report's three tables, without their headings, and its last line.
 pub type Report {
@@ -61,7 +61,7 @@ fn fault_text(fault: Fault) -> Text {
 }
 
 // Writes a number's sign either way, unless it has been rounded to zero.
-fn signed(number: Str) -> Text {
+pub fn signed(number: Str) -> Text {
   if number.to_float() == 0.0 { return number.trim_prefix("-") }
   if number.starts_with("-") { number } else { "+{number}" }
 }
@@ -215,7 +215,7 @@ const module_headings: Row = ["MODULE", "PULSES", "OFFSET (ms)", "DRIFT (ppm)", 
 const flagged_headings: Row = ["MODULE", "CUE", "SCRIPTED (s)", "CORRECTED (s)", "ERROR (ms)"]
 const unchecked_headings: Row = ["MODULE", "CUE", "SCRIPTED (s)", "REASON"]
 
-fn table_text(headings: Row, rows: [Row], alignments: [unicode.Align]) -> Text {
+pub fn table_text(headings: Row, rows: [Row], alignments: [unicode.Align]) -> Text {
   all_rows: List<Row> = [headings] + rows
   unicode.format_table(all_rows, alignments)
 }

@@ -1,5 +1,7 @@
 // Finds the trim that would centre each module's errors, and keeps it only if it passes a dry run.
+import ./broadcast { Broadcast }
 import ./judge { Finding, Tolerance }
+import ./rehearsal { Jobs }
 import ./show { Show, Trim }
 import ./units { Millis, max_micros }
 
@@ -76,4 +78,28 @@ fn conclude(
   } else {
     Advice { trim: old_trim, errors: errors_of(show, first), outcome }
   }
+}
+
+// Runs the show, and then runs it again on the modules that have a new trim to try.
+pub fn advise(show: Show, broadcast: Broadcast, jobs: Jobs, tolerance: Tolerance) -> List<Advice> {
+  findings = judge.judge(show, rehearsal.rehearse(show.modules, broadcast, jobs), tolerance)
+  var proposals = List<Proposal>(), retrimmed = show.modules, left_out = Set<Size>()
+  for module, finding in findings {
+    proposal = propose(show, finding, show.modules[module].hardware.trim(), tolerance)
+    match proposal {
+      :settled(_) => left_out.add(module)
+      :trial(trim) => retrimmed[module].hardware.trim_ms = trim
+    }
+
+    proposals.push(proposal)
+  }
+
+  trials = judge.judge(show, rehearsal.rehearse(retrimmed, broadcast, jobs, left_out), tolerance)
+  var advice = List<Advice>()
+  for module, proposal in proposals {
+    old_trim = show.modules[module].hardware.trim()
+    advice.push(conclude(show, old_trim, findings[module], proposal, trials[module]))
+  }
+
+  advice
 }

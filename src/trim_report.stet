@@ -1,0 +1,52 @@
+// Words the advice on trims for the crew.
+import ./report { Row, signed, table_text }
+import ./show { Show }
+import ./trimming { Advice, Outcome }
+import ./units { Millis }
+
+// The cells of the table, without its headings, and the last line.
+pub type TrimReport {
+  pub readonly rows: List<Row>,
+  pub readonly summary: Text,
+  pub readonly passes: Bool,
+}
+
+fn outcome_text(show: Show, outcome: Outcome) -> Text {
+  match outcome {
+    :within_tolerance => "within tolerance"
+    :unchecked => "can't be checked"
+    :too_far_apart => "errors too far apart"
+    :too_large => "needs too large a trim"
+    :still_flagged(cue) => "cue {show.cues[cue].name} is flagged even when trimmed"
+    :trimmed => "trimmed"
+  }
+}
+
+fn module_row(show: Show, name: Str, advice: Advice) -> Row {
+  [
+    name,
+    signed(advice.trim.text()),
+    advice.errors.map(errors => signed(Millis.units(errors.earliest).text())) else "-",
+    advice.errors.map(errors => signed(Millis.units(errors.latest).text())) else "-",
+    outcome_text(show, advice.outcome),
+  ]
+}
+
+pub fn TrimReport.new(show: Show, advice: [Advice]) -> TrimReport {
+  var rows = List<Row>()
+  for module, one in advice { rows.push(module_row(show, show.modules[module].name, one)) }
+
+  trimmed = advice.count(one => one.outcome is :trimmed)
+  passed = advice.count(one => one.outcome is :within_tolerance | :trimmed)
+  passes = passed == advice.size
+  var summary: Text = if passes { "PASS with these trims: " } else { "FAIL with these trims: " }
+  summary += "{trimmed.with_commas()} trimmed. "
+  summary += "{passed.with_commas()} of {advice.size.with_noun("module", "modules")} passed."
+  TrimReport { rows, summary, passes }
+}
+
+const headings: Row = ["MODULE", "TRIM (ms)", "EARLIEST (ms)", "LATEST (ms)", "RESULT"]
+
+pub fn TrimReport.text(self) -> Text {
+  table_text(headings, @rows, [:left, :right, :right, :right]) + "\n{@summary}\n"
+}
