@@ -75,4 +75,4 @@ None.
 - The field is written before the table is printed. If it can't be written there's no table, and if
   the table can't be printed the whole file stays.
 - The written field has each trim with three decimals and no plus sign. The rest is as it was read,
-  with its quotes, spaces and line endings, and ends with a line ending.
+  with its quotes, spaces and line endings.

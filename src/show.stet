@@ -103,6 +103,22 @@ pub fn parse_field(text: Str) -> List<Module> {
   modules
 }
 
+// Returns a field file's text with a trim for each of its modules. All else stays as it was
+// written.
+pub fn with_trims(text: Str, trims: [Trim]) -> Text {
+  var reader = open(text), changes = List<csv.Change>()
+  column = reader.names.find("trim_ms") else reader.names.size
+  if column == reader.names.size { changes.push(:set(reader.row_number, column, "trim_ms")) }
+
+  var module = 0
+  while reader.next() {
+    changes.push(:set(reader.row_number, column, trims[module].text()))
+    module += 1
+  }
+
+  csv.with_changes(text, csv.Writer.for_programs(','), changes)
+}
+
 // Reads a script, which has a row for each cue, for a field that has these modules.
 pub fn parse_script(text: Str, take modules: List<Module>) -> Show {
   claim if succeeds {

@@ -80,3 +80,40 @@ test "damaged files are read or refused, and never cause a panic" (at: u8, byte:
   (field, script) = text.cut('|')
   _ = refusal(field, script else "")
 }
+
+test "trims are added as the last column, and the other cells stay as they were" {
+  field = "Module , delay_ms\n\"barge, \"\"left\"\"\",14\n\"two\nlines\", 2.50\n=north,0"
+  expect with_trims(field, [13.889, -5, 0])
+    == "Module , delay_ms,trim_ms\n"
+      + "\"barge, \"\"left\"\"\",14,13.889\n\"two\nlines\", 2.50,-5.000\n=north,0,0.000"
+}
+
+test "a column of trims is filled in where it is, however it's spelled" {
+  expect with_trims(" Trim_MS,module\n,north\n7,south\n ,east\n", [0, -1000, 1])
+    == " Trim_MS,module\n0.000,north\n-1000.000,south\n1.000,east\n"
+}
+
+test "a spreadsheet's byte-order mark, line endings and blank lines are kept" {
+  expect with_trims("\u{feff}\r\nmodule\r\n\r\nnorth\r\n\r\n", [1])
+    == "\u{feff}\r\nmodule,trim_ms\r\n\r\nnorth,1.000\r\n\r\n"
+}
+
+test "a field with new trims reads back with those, and is otherwise the same" (
+  modules: [(Text, Trim?, Trim)],
+  has_column: Bool,
+  line_ending: csv.LineEnding,
+) {
+  var writer = csv.Writer.for_programs(',', line_ending)
+  width = if has_column { 3 } else { 2 }
+  header: List<Text> = ["module", "delay_ms", "trim_ms"]
+  writer.write_row(header[..width])
+  for n, (name, old_trim, _) in modules {
+    cells: List<Text> = ["{name}#{n}", "{n}", old_trim?.text() else ""]
+    writer.write_row(cells[..width])
+  }
+
+  field = writer.take_text()
+  var expected = parse_field(field)
+  for n, (_, _, trim) in modules { expected[n].hardware.trim_ms = trim }
+  expect parse_field(with_trims(field, modules.map(module => module.2))) == expected
+}
