@@ -1,5 +1,5 @@
 // dryrun check SCRIPT FIELD [OPTIONS]
-// dryrun trim SCRIPT FIELD [OPTIONS]
+// dryrun trim SCRIPT FIELD [OPTIONS] [--out FILE]
 // dryrun module [HARDWARE OPTIONS]
 import children { Children }
 import cli
@@ -24,7 +24,7 @@ claim never uses Children.send except [Field.send]
 // Checks that a fireworks show's firing modules will fire on cue.
 type Command =
   | check(script: cli.File, field: cli.File, Options)  // run the show on simulated modules
-  | trim(script: cli.File, field: cli.File, Options)  // find a trim for each module that's off
+  | trim(script: cli.File, field: cli.File, Options, Output)  // find trims for modules that are off
   | module(Hardware)  // act as one simulated module, on standard input and output
 
 Command is cli.Cli
@@ -39,19 +39,28 @@ data Options is cli.Cli {
     1 <= sync_every.micros() <= max_micros, "--sync-every must be from 1us to 1000000000s",
     timeout > 0s, "--timeout must be more than 0s"
 
+data Output {
+  out: cli.File?,  // a new file in which to write the field with the trims
+}
+
+Output is cli.Cli { out as "--out FILE" }
+
 // Why the input can't be used, in words for the user.
 data BadInput { message: Text }
 
-fn read_show(script: cli.File, field: cli.File) -> Show {
+// Also returns the field's text, which couldn't be read again if it came from a pipe.
+fn read_show(script: cli.File, field: cli.File) -> (Show, Text) {
   script_text = io.read_text(script.path()) catch e { fail BadInput { message: e.unquoted() } }
   field_text = io.read_text(field.path()) catch e { fail BadInput { message: e.unquoted() } }
   modules = show.parse_field(field_text) catch e {
     fail BadInput { message: "{field.text()}: {e}" }
   }
 
-  show.parse_script(script_text, modules) catch e {
+  planned = show.parse_script(script_text, modules) catch e {
     fail BadInput { message: "{script.text()}: {e}" }
   }
+
+  (planned, field_text)
 }
 
 // Prints the message on standard error, with any control characters escaped, and returns the code.
@@ -81,7 +90,7 @@ fn check(script: cli.File, field: cli.File, options: Options) -> u8 {
   // read.
   claim if result < 2 {
     any Report.new(planned, answers, pulses, tolerance) returned report {
-      read_show returned planned
+      read_show returned (planned, _)
         and is_run_of(planned, answers, pulses, options)
         and tolerance == options.tolerance.micros()
         and is_printed(report)
@@ -89,7 +98,7 @@ fn check(script: cli.File, field: cli.File, options: Options) -> u8 {
     }
   }
 
-  planned = read_show(script, field) catch e { return report_error(2, e.message) }
+  (planned, _) = read_show(script, field) catch e { return report_error(2, e.message) }
   broadcast = Broadcast(planned.cues, options.sync_every.micros())
   answers = with Field = Processes(options.timeout) {
     rehearsal.rehearse(planned.modules, broadcast, options.jobs) catch _ {
@@ -105,12 +114,27 @@ fn check(script: cli.File, field: cli.File, options: Options) -> u8 {
   if report.passes { 0 } else { 1 }
 }
 
-fn trim(script: cli.File, field: cli.File, options: Options) -> u8 {
-  planned = read_show(script, field) catch e { return report_error(2, e.message) }
+fn trim(script: cli.File, field: cli.File, options: Options, out: Path?) -> u8 {
+  (planned, field_text) = read_show(script, field) catch e { return report_error(2, e.message) }
+  if out is some(path) {
+    is_taken = io.exists(path) catch e { return report_error(3, e.unquoted()) }
+    if is_taken { return report_error(2, io.error(path, :exists).unquoted()) }
+  }
+
   broadcast = Broadcast(planned.cues, options.sync_every.micros())
   advice = with Field = Processes(options.timeout) {
     trimming.advise(planned, broadcast, options.jobs, options.tolerance.micros()) catch _ {
       return report_error(3, "the dry run was interrupted")
+    }
+  }
+
+  if out is some(path) {
+    trimmed = show.with_trims(field_text, advice.map(one => one.trim)) catch _ {
+      panic("the field was read once already")
+    }
+
+    io.save_new(path, trimmed) catch e {
+      return report_error(3, "the field wasn't written: {e.unquoted()}")
     }
   }
 
@@ -151,7 +175,7 @@ fn main() -> u8 {
   command = cli.read<Command>("dryrun") catch e { return cli.report(e) }
   match command {
     :check(script, field, options) => check(script, field, options)
-    :trim(script, field, options) => trim(script, field, options)
+    :trim(script, field, options, output) => trim(script, field, options, output.out?.path())
     :module(hardware) => run_module(hardware)
   }
 }
