@@ -1,5 +1,7 @@
 // These tests run the real main on a simulated machine.
+import arrays
 import exec { Script }
+import random
 import tasks
 import server/scenarios { CommandResult, main_host, read_file, run_command, write_file }
 import ./units { Millis, Seconds }
@@ -920,4 +922,136 @@ test "whatever fails, the written field is whole or missing, and its trim was tr
 
     expect read_file("field") == late_field
   })
+}
+
+// What `check` says about one module. Its errors are in microseconds, and in the script's order.
+data Checked { errors: List<Int>, first_flagged: Text?, is_checked: Bool }
+
+fn Checked.passes(self) -> Bool { @is_checked and @first_flagged is none }
+
+// Checks a field of the modules m0, m1 and m2. With no tolerance, every error but 0 is listed.
+fn check_each(field: Str, owners: [Owner], tolerance: Int) -> List<Checked> {
+  report = run_command("check script {field} --tolerance {tolerance}us").stdout
+  every_error = rows_of(run_command("check script {field} --tolerance 0s").stdout, "Flagged")
+  List.filled_by(3, module => {
+    result = report.lines()[1 + module]
+    var errors = List<Int>()
+    for cue, owner in owners {
+      if owner != module or result.contains("unestimated") { continue }
+      row = every_error.first_where(row => row.starts_with("m{module} q{cue} "))
+      errors.push(row.map(cells => micros_of(cells.words().list()[4])) else 0)
+    }
+
+    Checked {
+      errors,
+      first_flagged: listed(report, "Flagged")
+        .first_where(row => row.starts_with("m{module} "))
+        .map(row => copy row[3..]),
+      is_checked: not result.contains("unestimated") and not result.contains("not checked"),
+    }
+  })
+}
+
+fn micros_of(millis: Str) -> Int { Millis.read(millis)?.units else panic("it's a number") }
+
+fn millis_text(micros: Int) -> Text { "{if micros > 0 { "+" } else { "" }}{Millis.units(micros)}" }
+
+// Returns the module's result by the first four rules, or else the trim that's to be tried.
+fn Checked.next_step(self, trim: Int, tolerance: Int) -> (Text?, Int) {
+  if @passes() { return ("within tolerance", trim) }
+  if not @is_checked { return ("can't be checked", trim) }
+  sorted = @errors.sorted()
+  (earliest, latest) = (sorted[0], sorted[sorted.size - 1])
+  if latest - earliest > 2 * tolerance { return ("errors too far apart", trim) }
+  new_trim = trim + (earliest + latest).sign() * ((earliest + latest).abs() / 2)
+  if new_trim.abs() > 1_000_000 { ("needs too large a trim", trim) } else { (none, new_trim) }
+}
+
+fn field_with(modules: [Model], trims: [Int]) -> Text {
+  var field = "module,{columns.join(",")}\n"
+  for n, model in modules {
+    field += "m{n},{Model { ..model, trim: trims[n] }.cells().join(",")}\n"
+  }
+
+  field
+}
+
+// Runs `trim`, compares it with what `check` says of each trim, and returns the modules' results.
+fn compare_with_check(modules: [Model; 3], cues: [(Owner, Int)], tolerance: Int) -> List<Text> {
+  var script = "cue,module,time_s\n"
+  for cue, (owner, time) in cues { script += "q{cue},m{owner},{Seconds.units(time)}\n" }
+  owners = cues.map(cue => cue.0)
+  var trims = modules.map(model => Int(model.trim else 0)), results = List<Text>()
+  write_file("script", script)
+  write_file("field", field_with(modules, trims))
+
+  run = run_command("trim script field --tolerance {tolerance}us --out out")
+  first = check_each("field", owners, tolerance)
+  steps = List.filled_by(3, module => first[module].next_step(trims[module], tolerance))
+  write_file("trial", field_with(modules, steps.map(step => step.1)))
+  trials = check_each("trial", owners, tolerance)
+  for module, (settled, new_trim) in steps {
+    trial = trials[module]
+    result = settled
+      else if not trial.is_checked {
+        "can't be checked"
+      } else if trial.first_flagged is some(cue) {
+        "cue {cue} is flagged even when trimmed"
+      } else {
+        "trimmed"
+      }
+
+    if result == "trimmed" { trims[module] = new_trim }
+    errors = if result == "trimmed" { trial.errors } else { first[module].errors }
+    range =
+      [errors.min(), errors.max()].map(error => error.map(micros => millis_text(micros)) else "-")
+    expect run.stdout.lines()[1 + module].words().list().join(" ")
+      == "m{module} {millis_text(trims[module])} {range.join(" ")} {result}"
+    results.push(result)
+  }
+
+  passed = results.map(result => result == "trimmed" or result == "within tolerance")
+  expect read_file("out") == field_with(modules, trims)
+  expect check_each("out", owners, tolerance).map(checked => checked.passes()) == passed
+  expect run.exit_code == if passed.has(false) { 1 } else { 0 }
+  expect run.stdout.ends_with(
+    "\n\n{if passed.has(false) { "FAIL" } else { "PASS" }} with these trims: "
+      + "{results.count(result => result == "trimmed")} trimmed. "
+      + "{passed.count(passes => passes)} of 3 modules passed.\n"
+  )
+
+  results
+}
+
+test "trim agrees with check, and check passes just the modules that trim counted" (
+  modules: [Model; 3],
+  cues: [(Owner, Second, Micros); 5],
+  tolerance: u16,
+) with scenarios {
+  timed = cues.map(((owner, second, micros)) => (owner, second * 1_000_000 + micros))
+  with_files("", "", () => _ = compare_with_check(modules, timed, tolerance))
+}
+
+// Generated hardware is often too good or too bad to trim, so these are nearer to real modules.
+test "trim agrees with check on shows that are worth trimming" with scenarios {
+  var rng = random.new(1), results = Set<Text>()
+  for _ in 0..30 {
+    modules = arrays.map([0, 1, 2], _ => Model {
+      offset: i32(rng.between(-100_000, 100_000)),
+      drift_ppm: i16(rng.between(-9000, 9000)),
+      jitter: rng.below(500),
+      delay: u16(rng.below(40_000)),
+      loss_percent: rng.below(30),
+      deaf_from_s: if rng.below(4) == 0 { rng.between(2, 5) } else { none },
+      trim: rng.between(-20_000, 20_000),
+    })
+
+    cues = List.filled_by(7, _ => (Owner(rng.below(3)), rng.below(24) * 500_000))
+    with_files("", "", () => results.extend(compare_with_check(modules, cues, 5000)))
+  }
+
+  // These modules are too quick to need too large a trim, but they get every other result.
+  for start in ["within", "can't", "errors", "cue", "trimmed"] {
+    expect results.any(result => result.starts_with(start))
+  }
 }
