@@ -20,6 +20,11 @@ echo 'FAIL: 18,000 cues within 10 ms, 2,000 flagged, 0 not checked. 900 of 1,000
   diff - summary
 [ "$(grep -cE '^m[0-9]*0 +q' out)" = 2000 ]
 
+# Trimming mends all of those.
+"$PROGRAM" trim script.csv field.csv --out trimmed.csv > out
+[ "$(tail -n 1 out)" = 'PASS with these trims: 100 trimmed. 1,000 of 1,000 modules passed.' ]
+"$PROGRAM" check script.csv trimmed.csv > out
+
 # The latest cue that a script can hold, on the most extreme clocks. The fast one gets there halfway
 # between two pulses, and the slow one is set right by the pulse that comes with the cue.
 printf 'cue,module,time_s\n1,fast,1000000000\n1,slow,1000000000\n' > script.csv
@@ -29,6 +34,13 @@ code=0
 [ "$code" = 1 ]
 grep -qE '^fast +1 +1000000000\.000000 +999999500\.000000 +-500000\.000$' out
 grep -q '^slow .* within tolerance$' out
+
+# Half a million milliseconds are too many to trim, and a huge tolerance needs no trim.
+code=0
+"$PROGRAM" trim script.csv field.csv --sync-every 1000s --tolerance 0s > out || code=$?
+[ "$code" = 1 ]
+grep -qE '^fast +0\.000 +-500000\.000 +-500000\.000  needs too large a trim$' out
+"$PROGRAM" trim script.csv field.csv --sync-every 1000s --tolerance 1000000000s > out
 
 # With a pulse every microsecond, that would never end, so the modules are stopped.
 code=0
