@@ -33,6 +33,13 @@ pub data Finding {
   judgments: List<Judgment>,
 }
 
+// Whether its cues are in the script's order.
+pub spec fn Finding.is_in_order(self) -> Bool {
+  every a, one in @judgments {
+    every b, other in @judgments { a >= b or one.cue < other.cue }
+  }
+}
+
 // The time at which the module's answers put the cue, once they're corrected for its clock.
 pub spec fn corrected_time(answers: Answers, cue: Size) -> CorrectedTime? {
   (try answers.fit.estimate()).correct(try answers.fire_time(cue))
@@ -130,6 +137,8 @@ fn judge_module(show: Show, module: Size, answers: Answers, tolerance: Tolerance
   claim every position, cue in show.cues {
     times_judged(result.judgments, position) == if cue.owner == module { 1 } else { 0 }
   }
+
+  claim result.is_in_order()
 
   // A cue is flagged exactly when its corrected time is further off than the tolerance.
   claim every judgment in result.judgments { is_right(judgment, show, answers, tolerance) }

@@ -1,6 +1,6 @@
 // Finds the trim that would centre each module's errors, and keeps it only if it passes a dry run.
 import ./broadcast { Broadcast }
-import ./judge { Finding, Tolerance }
+import ./judge { Finding, Judgment, Tolerance }
 import ./rehearsal { Jobs }
 import ./show { Show, Trim }
 import ./units { Millis, max_micros }
@@ -25,9 +25,79 @@ pub data Advice { trim: Trim, errors: Errors?, outcome: Outcome }
 // What the first dry run says about a module: its outcome, or a new trim for the second.
 type Proposal = settled(Outcome) | trial(Trim)
 
+// The cue's error, if it has a corrected time.
+spec fn error_in(show: Show, judgment: Judgment) -> Int? {
+  (:within(time) | :flagged(time) | :out_of_reach(time)) = judgment.verdict else return none
+  time - (try show.cues.get(judgment.cue)).time
+}
+
+spec fn are_errors_of(errors: Errors?, show: Show, finding: Finding) -> Bool {
+  range = errors
+    else return every judgment in finding.judgments { error_in(show, judgment) is none }
+  (any judgment in finding.judgments { error_in(show, judgment) == range.earliest })
+    and (any judgment in finding.judgments { error_in(show, judgment) == range.latest })
+    and every judgment in finding.judgments {
+      if error_in(show, judgment) is some(error) { range.earliest <= error <= range.latest }
+    }
+}
+
+spec fn cant_be_checked(finding: Finding) -> Bool {
+  finding.estimate is none or finding.fault is not none or any judgment in finding.judgments {
+    judgment.verdict is :unestimated | :no_fire_time | :out_of_reach(_)
+  }
+}
+
+// The old trim plus the midpoint of the errors, which is rounded toward zero. It's in microseconds.
+spec fn centred(trim: Trim, errors: Errors) -> Int {
+  sum = errors.earliest + errors.latest
+  trim.units + if sum < 0 { -(-sum).floor_div(2) } else { sum.floor_div(2) }
+}
+
+// The first four rules, in their order. `errors` are the finding's.
+spec fn is_proposed(
+  proposal: Proposal,
+  finding: Finding,
+  errors: Errors?,
+  trim: Trim,
+  tolerance: Tolerance,
+) -> Bool {
+  if finding.passes() { return proposal is :settled(:within_tolerance) }
+  if cant_be_checked(finding) { return proposal is :settled(:unchecked) }
+  range = errors else return false
+  if range.latest - range.earliest > 2 * tolerance { return proposal is :settled(:too_far_apart) }
+  if centred(trim, range).abs() > 1_000_000 { return proposal is :settled(:too_large) }
+  proposal is :trial(new_trim) and new_trim.units == centred(trim, range)
+}
+
+// The last three rules.
+spec fn is_outcome_of(outcome: Outcome, trial: Finding) -> Bool {
+  match outcome {
+    :unchecked => cant_be_checked(trial)
+    :still_flagged(cue) => not cant_be_checked(trial)
+      and (any judgment in trial.judgments {
+        judgment.cue == cue and judgment.verdict is :flagged(_)
+      })
+      and every judgment in trial.judgments {
+        judgment.cue >= cue or judgment.verdict is :within(_)
+      }
+    :trimmed => trial.passes()
+    :within_tolerance | :too_far_apart | :too_large => false
+  }
+}
+
 fn errors_of(show: Show, finding: Finding) -> Errors? {
+  claim are_errors_of(result, show, finding)
+
   var errors = List<Error>()
-  for judgment in finding.judgments {
+  for done, judgment in finding.judgments {
+    invariant every one in finding.judgments[..done] {
+      if error_in(show, one) is some(error) { errors.has(error) }
+    }
+
+    invariant every error in errors {
+      any one in finding.judgments { error_in(show, one) == error }
+    }
+
     if judgment.verdict.corrected() is some(time) {
       errors.push(time - show.cues[judgment.cue].time)
     }
@@ -43,6 +113,8 @@ fn is_checked(finding: Finding) -> Bool {
 }
 
 fn propose(show: Show, finding: Finding, trim: Trim, tolerance: Tolerance) -> Proposal {
+  claim is_proposed(result, finding, errors_of(show, finding), trim, tolerance)
+
   if finding.passes() { return :settled(:within_tolerance) }
   if not is_checked(finding) { return :settled(:unchecked) }
 
@@ -54,6 +126,8 @@ fn propose(show: Show, finding: Finding, trim: Trim, tolerance: Tolerance) -> Pr
 }
 
 fn outcome_of_trial(trial: Finding) -> Outcome {
+  claim if trial.is_in_order() { is_outcome_of(result, trial) }
+
   if not is_checked(trial) { return :unchecked }
 
   flagged = trial.judgments.first_where(judgment => judgment.verdict is :flagged(_))
