@@ -1,8 +1,8 @@
 // Finds the trim that would centre each module's errors, and keeps it only if it passes a dry run.
 import ./broadcast { Broadcast }
-import ./judge { Finding, Judgment, Tolerance }
+import ./judge { Finding, Judgment, Tolerance, is_good }
 import ./rehearsal { Jobs }
-import ./show { Show, Trim }
+import ./show { Hardware, Show, Trim }
 import ./units { Millis, max_micros }
 
 // A cue's corrected time less its scripted time, in microseconds.
@@ -53,20 +53,26 @@ spec fn centred(trim: Trim, errors: Errors) -> Int {
   trim.units + if sum < 0 { -(-sum).floor_div(2) } else { sum.floor_div(2) }
 }
 
-// The first four rules, in their order. `errors` are the finding's.
+// The first four rules, in their order.
 spec fn is_proposed(
   proposal: Proposal,
+  show: Show,
   finding: Finding,
-  errors: Errors?,
   trim: Trim,
   tolerance: Tolerance,
 ) -> Bool {
   if finding.passes() { return proposal is :settled(:within_tolerance) }
   if cant_be_checked(finding) { return proposal is :settled(:unchecked) }
-  range = errors else return false
-  if range.latest - range.earliest > 2 * tolerance { return proposal is :settled(:too_far_apart) }
-  if centred(trim, range).abs() > 1_000_000 { return proposal is :settled(:too_large) }
-  proposal is :trial(new_trim) and new_trim.units == centred(trim, range)
+  any errors: Errors {
+    are_errors_of(errors, show, finding)
+      and if errors.latest - errors.earliest > 2 * tolerance {
+        proposal is :settled(:too_far_apart)
+      } else if centred(trim, errors).abs() > 1_000_000 {
+        proposal is :settled(:too_large)
+      } else {
+        proposal is :trial(new_trim) and new_trim.units == centred(trim, errors)
+      }
+  }
 }
 
 // The last three rules.
@@ -82,6 +88,27 @@ spec fn is_outcome_of(outcome: Outcome, trial: Finding) -> Bool {
       }
     :trimmed => trial.passes()
     :within_tolerance | :too_far_apart | :too_large => false
+  }
+}
+
+// Only a trimmed module has its new trim, and the errors from its trial.
+spec fn is_concluded(
+  advice: Advice,
+  show: Show,
+  old_trim: Trim,
+  first: Finding,
+  proposal: Proposal,
+  trial: Finding,
+) -> Bool {
+  keeps_old = advice.trim == old_trim and are_errors_of(advice.errors, show, first)
+  match proposal {
+    :settled(outcome) => advice.outcome == outcome and keeps_old
+    :trial(trim) => is_outcome_of(advice.outcome, trial)
+      and if advice.outcome is :trimmed {
+        advice.trim == trim and are_errors_of(advice.errors, show, trial)
+      } else {
+        keeps_old
+      }
   }
 }
 
@@ -113,7 +140,7 @@ fn is_checked(finding: Finding) -> Bool {
 }
 
 fn propose(show: Show, finding: Finding, trim: Trim, tolerance: Tolerance) -> Proposal {
-  claim is_proposed(result, finding, errors_of(show, finding), trim, tolerance)
+  claim is_proposed(result, show, finding, trim, tolerance)
 
   if finding.passes() { return :settled(:within_tolerance) }
   if not is_checked(finding) { return :settled(:unchecked) }
@@ -142,6 +169,8 @@ fn conclude(
   proposal: Proposal,
   trial: Finding,
 ) -> Advice {
+  claim if trial.is_in_order() { is_concluded(result, show, old_trim, first, proposal, trial) }
+
   outcome = match proposal {
     :settled(settled) => settled
     :trial(_) => outcome_of_trial(trial)
@@ -154,11 +183,86 @@ fn conclude(
   }
 }
 
+// Whether the module passed a dry run of this broadcast, in its own position and with its own
+// hardware but for this trim. It's judged against the script as it was written.
+pub spec fn has_passed(
+  show: Show,
+  broadcast: Broadcast,
+  module: Size,
+  trim: Trim,
+  tolerance: Tolerance,
+) -> Bool {
+  any rehearsal.rehearse(modules, sent, _, left_out) returned answers {
+    sent == broadcast
+      and not left_out.has(module)
+      and modules.get(module)?.hardware is some(tried)
+      and tried.trim() == trim
+      and show.modules.get(module)?.hardware is some(own)
+      and Hardware { ..tried, trim_ms: own.trim_ms } == own
+      and answers.get(module) is some(said)
+      and is_good(show, module, said, tolerance)
+  }
+}
+
 // Runs the show, and then runs it again on the modules that have a new trim to try.
 pub fn advise(show: Show, broadcast: Broadcast, jobs: Jobs, tolerance: Tolerance) -> List<Advice> {
+  claim if succeeds { result.size == show.modules.size }
+  claim rehearsal.rehearse.calls.size <= 2
+
+  // No module is counted as passing with a trim that it hasn't passed with.
+  claim if succeeds {
+    every module, one in result {
+      if one.outcome is :within_tolerance | :trimmed {
+        has_passed(show, broadcast, module, one.trim, tolerance)
+      }
+    }
+  }
+
+  // Only a module that's trimmed has its trim changed.
+  claim if succeeds {
+    every module, one in result {
+      one.outcome is :trimmed or one.trim == show.modules[module].hardware.trim()
+    }
+  }
+
+  // Each module's advice follows the rules, from what it said itself in the two runs.
+  claim if succeeds {
+    any rehearsal.rehearse(as_given, _, _, none_left_out) returned first {
+      any rehearsal.rehearse(retrimmed, _, _, left_out) returned second {
+        as_given == show.modules and none_left_out.is_empty() and every module, one in result {
+          old_trim = show.modules[module].hardware.trim()
+          finding = judge.judge(show, first, tolerance)[module]
+          trial = judge.judge(show, second, tolerance)[module]
+          proposal: Proposal = if left_out.has(module) {
+            :settled(one.outcome)
+          } else {
+            :trial(retrimmed[module].hardware.trim())
+          }
+
+          is_proposed(proposal, show, finding, old_trim, tolerance)
+            and is_concluded(one, show, old_trim, finding, proposal, trial)
+        }
+      }
+    }
+  }
+
   findings = judge.judge(show, rehearsal.rehearse(show.modules, broadcast, jobs), tolerance)
   var proposals = List<Proposal>(), retrimmed = show.modules, left_out = Set<Size>()
   for module, finding in findings {
+    invariant proposals.size == module and retrimmed.size == show.modules.size
+    invariant every n, proposal in proposals {
+      is_proposed(proposal, show, findings[n], show.modules[n].hardware.trim(), tolerance)
+    }
+
+    invariant every n, own in show.modules {
+      hardware = retrimmed[n].hardware
+      if proposals.get(n) is some(:trial(trim)) {
+        hardware == Hardware { ..own.hardware, trim_ms: trim } and not left_out.has(n)
+      } else {
+        hardware == own.hardware and left_out.has(n) == (n < module)
+      }
+    }
+
     proposal = propose(show, finding, show.modules[module].hardware.trim(), tolerance)
     match proposal {
       :settled(_) => left_out.add(module)
@@ -171,8 +275,15 @@ pub fn advise(show: Show, broadcast: Broadcast, jobs: Jobs, tolerance: Tolerance
   trials = judge.judge(show, rehearsal.rehearse(retrimmed, broadcast, jobs, left_out), tolerance)
   var advice = List<Advice>()
   for module, proposal in proposals {
+    invariant advice.size == module
+    invariant every n, one in advice {
+      is_concluded(one, show, show.modules[n].hardware.trim(), findings[n], proposals[n], trials[n])
+    }
+
     old_trim = show.modules[module].hardware.trim()
-    advice.push(conclude(show, old_trim, findings[module], proposal, trials[module]))
+    one = conclude(show, old_trim, findings[module], proposal, trials[module])
+    prove is_concluded(one, show, old_trim, findings[module], proposal, trials[module])
+    advice.push(one)
   }
 
   advice
