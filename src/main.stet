@@ -3,6 +3,7 @@
 // dryrun module [HARDWARE OPTIONS]
 import children { Children }
 import cli
+import exec
 import io
 import system
 import ./answers { Answers }
@@ -14,12 +15,15 @@ import ./report { Report }
 import ./show { Hardware, Show }
 import ./simulator { Simulator }
 import ./trim_report { TrimReport }
-import ./trimming
+import ./trimming { Advice }
 import ./units { max_micros }
 
 // Nothing reaches a module except by way of the claims on `rehearse`.
 claim never uses Field.send except [rehearsal.rehearse]
 claim never uses Children.send except [Field.send]
+
+// The only way that it writes is one that can't replace a file. All that it starts is itself.
+claim never uses files except [files.read, io.save_new, exec.start]
 
 // Checks that a fireworks show's firing modules will fire on cue.
 type Command =
@@ -114,7 +118,49 @@ fn check(script: cli.File, field: cli.File, options: Options) -> u8 {
   if report.passes { 0 } else { 1 }
 }
 
+// Whether this is the advice on the whole show, as the options asked for it.
+spec fn is_advice_on(planned: Show, advice: [Advice], options: Options) -> Bool {
+  any trimming.advise(advised, broadcast, jobs, tolerance) returned given {
+    advised == planned
+      and broadcast.cues == planned.cues
+      and broadcast.interval == options.sync_every.micros()
+      and jobs == options.jobs
+      and tolerance == options.tolerance.micros()
+      and given == advice
+  }
+}
+
+spec fn is_table_printed(report: TrimReport) -> Bool {
+  any TrimReport.text(shown) returned text { shown == report and io.printed() == text.bytes }
+}
+
+// Whether the field was saved with the trims that were advised.
+spec fn is_saved(field_text: Str, advice: [Advice]) -> Bool {
+  any show.with_trims(text, trims) returned trimmed {
+    text == field_text
+      and trims == advice.map(one => one.trim)
+      and any io.save_new(_, contents) returned _ { contents == trimmed.bytes }
+  }
+}
+
 fn trim(script: cli.File, field: cli.File, options: Options, out: Path?) -> u8 {
+  // An exit code of 0 or 1 is the verdict of the table that was printed, on the show that was read,
+  // and any file that was asked for has been saved with the table's trims.
+  claim if result < 2 {
+    any TrimReport.new(planned, advice) returned report {
+      (any read_show(_, _) returned (as_read, field_text) {
+        as_read == planned and (out is none or is_saved(field_text, advice))
+      })
+        and is_advice_on(planned, advice, options)
+        and is_table_printed(report)
+        and (result == 0) == report.passes
+    }
+  }
+
+  // No module starts until the file's name was found to be free, and without one nothing is saved.
+  claim before trimming.advise(_, _, _, _) { out is none or io.exists returned false }
+  claim if out is none { io.save_new never called }
+
   (planned, field_text) = read_show(script, field) catch e { return report_error(2, e.message) }
   if out is some(path) {
     is_taken = io.exists(path) catch e { return report_error(3, e.unquoted()) }
@@ -171,6 +217,8 @@ fn run_module(hardware: Hardware) -> u8 {
 fn main() -> u8 {
   claim every check(_, _, _) returned exit_code { result == exit_code }
   claim not cli.read<Command> returned :check(_, _, _) or check called
+  claim every trim(_, _, _, _) returned exit_code { result == exit_code }
+  claim not cli.read<Command> returned :trim(_, _, _, _) or trim called
 
   command = cli.read<Command>("dryrun") catch e { return cli.report(e) }
   match command {

@@ -221,7 +221,7 @@ pub fn table_text(headings: Row, rows: [Row], alignments: [unicode.Align]) -> Te
 }
 
 // Whether a table was laid out from a line of headings and just these rows, and is in the text.
-spec fn shows(text: Str, rows: [Row]) -> Bool {
+pub spec fn shows(text: Str, rows: [Row]) -> Bool {
   any unicode.format_table(cells, _) returned laid_out {
     cells.size > 0 and cells[1..] == rows and text.contains(laid_out)
   }

@@ -1,5 +1,5 @@
 // Words the advice on trims for the crew.
-import ./report { Row, signed, table_text }
+import ./report { Row, shows, signed, table_text }
 import ./show { Show }
 import ./trimming { Advice, Outcome }
 import ./units { Millis }
@@ -10,8 +10,12 @@ pub type TrimReport {
   pub readonly summary: Text,
   pub readonly passes: Bool,
 }
+  claim @summary.starts_with(if @passes { "PASS " } else { "FAIL " })
 
 fn outcome_text(show: Show, outcome: Outcome) -> Text {
+  claim (result == "within tolerance") == (outcome is :within_tolerance)
+  claim (result == "trimmed") == (outcome is :trimmed)
+
   match outcome {
     :within_tolerance => "within tolerance"
     :unchecked => "can't be checked"
@@ -33,6 +37,17 @@ fn module_row(show: Show, name: Str, advice: Advice) -> Row {
 }
 
 pub fn TrimReport.new(show: Show, advice: [Advice]) -> TrimReport {
+  // Each module has a row, which begins with its name and ends with its result.
+  claim result.rows.size == advice.size
+  claim every module, row in result.rows {
+    row is [name, _, _, _, outcome]
+      and name == show.modules[module].name
+      and (outcome == "within tolerance") == (advice[module].outcome is :within_tolerance)
+      and (outcome == "trimmed") == (advice[module].outcome is :trimmed)
+  }
+
+  claim result.passes == every one in advice { one.outcome is :within_tolerance | :trimmed }
+
   var rows = List<Row>()
   for module, one in advice { rows.push(module_row(show, show.modules[module].name, one)) }
 
@@ -48,5 +63,7 @@ pub fn TrimReport.new(show: Show, advice: [Advice]) -> TrimReport {
 const headings: Row = ["MODULE", "TRIM (ms)", "EARLIEST (ms)", "LATEST (ms)", "RESULT"]
 
 pub fn TrimReport.text(self) -> Text {
+  claim shows(result, @rows) and result.ends_with("\n{@summary}\n")
+
   table_text(headings, @rows, [:left, :right, :right, :right]) + "\n{@summary}\n"
 }
