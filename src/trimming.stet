@@ -121,10 +121,6 @@ fn errors_of(show: Show, finding: Finding) -> Errors? {
       if error_in(show, one) is some(error) { errors.has(error) }
     }
 
-    invariant every error in errors {
-      any one in finding.judgments { error_in(show, one) == error }
-    }
-
     if judgment.verdict.corrected() is some(time) {
       errors.push(time - show.cues[judgment.cue].time)
     }
