@@ -1,5 +1,4 @@
 // These tests run the real main on a simulated machine.
-import arrays
 import exec { Script }
 import random
 import tasks
@@ -977,7 +976,7 @@ fn field_with(modules: [Model], trims: [Int]) -> Text {
 }
 
 // Runs `trim`, compares it with what `check` says of each trim, and returns the modules' results.
-fn compare_with_check(modules: [Model; 3], cues: [(Owner, Int)], tolerance: Int) -> List<Text> {
+fn compare_with_check(modules: [Model], cues: [(Owner, Int)], tolerance: Int) -> List<Text> {
   var script = "cue,module,time_s\n"
   for cue, (owner, time) in cues { script += "q{cue},m{owner},{Seconds.units(time)}\n" }
   owners = cues.map(cue => cue.0)
@@ -1036,7 +1035,7 @@ test "trim agrees with check, and check passes just the modules that trim counte
 test "trim agrees with check on shows that are worth trimming" with scenarios {
   var rng = random.new(1), results = Set<Text>()
   for _ in 0..30 {
-    modules = arrays.map([0, 1, 2], _ => Model {
+    modules = List.filled_by(3, _ => Model {
       offset: i32(rng.between(-100_000, 100_000)),
       drift_ppm: i16(rng.between(-9000, 9000)),
       jitter: rng.below(500),

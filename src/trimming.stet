@@ -181,7 +181,7 @@ fn conclude(
 
 // Whether the module passed a dry run of this broadcast, in its own position and with its own
 // hardware but for this trim. It's judged against the script as it was written.
-pub spec fn has_passed(
+spec fn has_passed(
   show: Show,
   broadcast: Broadcast,
   module: Size,
