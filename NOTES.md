@@ -1,7 +1,9 @@
 # Notes
 
 ## Open questions
-None.
+- `--step` was asked to leave the results, the last line and the exit code as they are. But rounding
+  a trim can make its module fail, or pass, and then that clashes with rule 12. For just those
+  modules rule 12 is kept, and the result changes as README.md says. Is that what the owner wants?
 
 ## Rules that must always hold
 1. A module is armed before it's sent any cue.
@@ -23,6 +25,8 @@ None.
     `trim` counted as passed.
 13. A trim never changes the time that a cue is judged against, or another module's result.
 14. `trim` never changes a file that already exists.
+15. With `--step`, every trim that's printed or written is a multiple of the step, and at most
+    1000 ms either way.
 
 ## Other rules
 - A pulse is usable if it's one of the show's, and was sent later than the module's last usable
@@ -70,6 +74,10 @@ None.
   old trim. Errors exactly twice the tolerance apart are tried, and so is a trim of exactly 1000 ms.
 - `trim`'s second dry run starts only the modules that have a new trim to try. Each keeps its position
   in the field, and so its luck, and gets the whole script and the whole `--timeout` again.
+- With `--step`, the two dry runs are followed by up to two more, on the same terms as the second.
+  The third starts only the modules whose trim was changed by rounding, and the fourth only those that
+  this made fail, and that have another trim to go to. Only the nearest multiple of a trim is tried.
+- A module that has a fault in any of those runs can't be checked, even if a later one goes well.
 - `--out` refuses a name that's taken by anything, even a folder or a link that leads nowhere. A file
   that appears while the modules run is left alone too, and then the exit code is 3.
 - The field is written before the table is printed. If it can't be written there's no table, and if
