@@ -1,5 +1,5 @@
 // dryrun check SCRIPT FIELD [OPTIONS]
-// dryrun trim SCRIPT FIELD [OPTIONS] [--out FILE]
+// dryrun trim SCRIPT FIELD [OPTIONS] [--step TIME] [--out FILE]
 // dryrun module [HARDWARE OPTIONS]
 import children { Children }
 import cli
@@ -14,6 +14,7 @@ import ./rehearsal { Field, Jobs }
 import ./report { Report }
 import ./show { Hardware, Show }
 import ./simulator { Simulator }
+import ./steps { Step }
 import ./trim_report { TrimReport }
 import ./trimming { Advice }
 import ./units { max_micros }
@@ -28,7 +29,8 @@ claim never uses files except [files.read, io.save_new, exec.start]
 // Checks that a fireworks show's firing modules will fire on cue.
 type Command =
   | check(script: cli.File, field: cli.File, Options)  // run the show on simulated modules
-  | trim(script: cli.File, field: cli.File, Options, Output)  // find trims for modules that are off
+  // find trims for modules that are off
+  | trim(script: cli.File, field: cli.File, Options, TrimOptions)
   | module(Hardware)  // act as one simulated module, on standard input and output
 
 Command is cli.Cli
@@ -43,11 +45,12 @@ data Options is cli.Cli {
     1 <= sync_every.micros() <= max_micros, "--sync-every must be from 1us to 1000000000s",
     timeout > 0s, "--timeout must be more than 0s"
 
-data Output {
-  out: cli.File?,  // a new file in which to write the field with the trims
-}
+data TrimOptions {
+  step: Duration?,  // round every trim to a multiple of this
+  out: cli.File?,   // a new file in which to write the field with the trims
+} where step is none or (step is some(size) and 1us <= size <= 1s), "--step must be from 1us to 1s"
 
-Output is cli.Cli { out as "--out FILE" }
+TrimOptions is cli.Cli { out as "--out FILE" }
 
 // Why the input can't be used, in words for the user.
 data BadInput { message: Text }
@@ -143,7 +146,7 @@ spec fn is_saved(field_text: Str, advice: [Advice]) -> Bool {
   }
 }
 
-fn trim(script: cli.File, field: cli.File, options: Options, out: Path?) -> u8 {
+fn trim(script: cli.File, field: cli.File, options: Options, step: Step?, out: Path?) -> u8 {
   // An exit code of 0 or 1 is the verdict of the table that was printed, on the show that was read,
   // and any file that was asked for has been saved with the table's trims.
   claim if result < 2 {
@@ -168,8 +171,12 @@ fn trim(script: cli.File, field: cli.File, options: Options, out: Path?) -> u8 {
   }
 
   broadcast = Broadcast(planned.cues, options.sync_every.micros())
+  tolerance = options.tolerance.micros()
   advice = with Field = Processes(options.timeout) {
-    trimming.advise(planned, broadcast, options.jobs, options.tolerance.micros()) catch _ {
+    match step {
+      none => trimming.advise(planned, broadcast, options.jobs, tolerance)
+      some(size) => trimming.advise_in_steps(planned, broadcast, options.jobs, tolerance, size)
+    } catch _ {
       return report_error(3, "the dry run was interrupted")
     }
   }
@@ -217,13 +224,14 @@ fn run_module(hardware: Hardware) -> u8 {
 fn main() -> u8 {
   claim every check(_, _, _) returned exit_code { result == exit_code }
   claim not cli.read<Command> returned :check(_, _, _) or check called
-  claim every trim(_, _, _, _) returned exit_code { result == exit_code }
+  claim every trim(_, _, _, _, _) returned exit_code { result == exit_code }
   claim not cli.read<Command> returned :trim(_, _, _, _) or trim called
 
   command = cli.read<Command>("dryrun") catch e { return cli.report(e) }
   match command {
     :check(script, field, options) => check(script, field, options)
-    :trim(script, field, options, output) => trim(script, field, options, output.out?.path())
+    :trim(script, field, options, extra) =>
+      trim(script, field, options, extra.step.map(step => Step(step.micros())), extra.out?.path())
     :module(hardware) => run_module(hardware)
   }
 }

@@ -3,6 +3,7 @@ import ./broadcast { Broadcast }
 import ./judge { Finding, Judgment, Tolerance, is_good }
 import ./rehearsal { Jobs }
 import ./show { Hardware, Show, Trim }
+import ./steps { Step, rounded }
 import ./units { Millis, max_micros }
 
 // A cue's corrected time less its scripted time, in microseconds.
@@ -283,4 +284,107 @@ pub fn advise(show: Show, broadcast: Broadcast, jobs: Jobs, tolerance: Tolerance
   }
 
   advice
+}
+
+// Runs the show on the modules that are given a trim here, each with that trim.
+fn run_with(
+  show: Show,
+  broadcast: Broadcast,
+  jobs: Jobs,
+  tolerance: Tolerance,
+  trims: [Trim?],
+) -> List<Finding> {
+  var retrimmed = show.modules, left_out = Set<Size>()
+  for module, trim in trims {
+    if trim is none { left_out.add(module) } else { retrimmed[module].hardware.trim_ms = trim }
+  }
+
+  judge.judge(show, rehearsal.rehearse(retrimmed, broadcast, jobs, left_out), tolerance)
+}
+
+// The rounded trim, unless it's the one that has been measured already.
+fn trim_to_retest(advice: Advice, step: Step) -> Trim? {
+  trim = rounded(advice.trim, step)
+  if trim == advice.trim { none } else { trim }
+}
+
+fn Proposal.rounded(self, step: Step) -> Proposal {
+  if self is :trial(trim) { :trial(rounded(trim, step)) } else { self }
+}
+
+// The trim that a module goes to next, if it passed until its trim was rounded for the `retest`.
+fn fallback_trim(
+  show: Show,
+  old_trim: Trim,
+  advice: Advice,
+  retest: Finding,
+  tolerance: Tolerance,
+  step: Step,
+) -> Trim? {
+  trim = try trim_to_retest(advice, step)
+  if retest.passes() { return none }
+  if advice.outcome is :trimmed { return rounded(old_trim, step) }
+  if advice.outcome is not :within_tolerance { return none }
+
+  :trial(new_trim) = propose(show, retest, trim, tolerance).rounded(step) else return none
+  new_trim
+}
+
+// A module that failed with `outcome` keeps its old trim, which was rounded for this finding. If it
+// now passes it has to be counted, since `check` would pass it.
+fn keep_rounded(show: Show, trim: Trim, finding: Finding, outcome: Outcome) -> Advice {
+  errors = errors_of(show, finding)
+  if outcome is :unchecked or finding.fault is not none {
+    Advice { trim, errors, outcome: :unchecked }
+  } else {
+    Advice { trim, errors, outcome: if finding.passes() { :within_tolerance } else { outcome } }
+  }
+}
+
+// Rounds the advice. `retest` and `fallback` were found with the trims of those names, if any.
+fn revise(
+  show: Show,
+  old_trim: Trim,
+  advice: Advice,
+  retest: Finding,
+  fallback: Finding,
+  tolerance: Tolerance,
+  step: Step,
+) -> Advice {
+  trim = trim_to_retest(advice, step) else return advice
+  match advice.outcome {
+    :within_tolerance =>
+      conclude(show, trim, retest, propose(show, retest, trim, tolerance).rounded(step), fallback)
+    :trimmed if retest.passes() => Advice {
+      trim,
+      errors: errors_of(show, retest),
+      outcome: :trimmed,
+    }
+    :trimmed => keep_rounded(show, rounded(old_trim, step), fallback, outcome_of_trial(retest))
+    :unchecked | :too_far_apart | :too_large | :still_flagged(_) =>
+      keep_rounded(show, trim, retest, advice.outcome)
+  }
+}
+
+// Gives the same advice with its trims rounded. A rounded trim can pass or fail where the exact one
+// didn't, so each gets a dry run of its own.
+pub fn advise_in_steps(
+  show: Show,
+  broadcast: Broadcast,
+  jobs: Jobs,
+  tolerance: Tolerance,
+  step: Step,
+) -> List<Advice> {
+  exact = advise(show, broadcast, jobs, tolerance)
+  retests = run_with(show, broadcast, jobs, tolerance, exact.map(one => trim_to_retest(one, step)))
+  fallback_trims = List.filled_by(exact.size, module => {
+    old_trim = show.modules[module].hardware.trim()
+    fallback_trim(show, old_trim, exact[module], retests[module], tolerance, step)
+  })
+
+  fallbacks = run_with(show, broadcast, jobs, tolerance, fallback_trims)
+  List.filled_by(exact.size, module => {
+    old_trim = show.modules[module].hardware.trim()
+    revise(show, old_trim, exact[module], retests[module], fallbacks[module], tolerance, step)
+  })
 }
