@@ -1214,13 +1214,41 @@ fn field_with(modules: [Model], trims: [Int]) -> Text {
   field
 }
 
-// Runs `trim`, compares it with what `check` says of each trim, and returns the modules' results.
-fn compare_with_check(modules: [Model], cues: [(Owner, Int)], tolerance: Int) -> List<Text> {
+fn script_with(cues: [(Owner, Int)]) -> Text {
   var script = "cue,module,time_s\n"
   for cue, (owner, time) in cues { script += "q{cue},m{owner},{Seconds.units(time)}\n" }
+  script
+}
+
+// Returns the module's result by the last three rules.
+fn Checked.result_of_trial(self) -> Text {
+  if not @is_checked { return "can't be checked" }
+  if @first_flagged is some(cue) { "cue {cue} is flagged even when trimmed" } else { "trimmed" }
+}
+
+// Returns the module's row in the table, with single spaces between its words.
+fn Checked.row(self, module: Int, trim: Int, result: Str) -> Text {
+  range =
+    [@errors.min(), @errors.max()].map(error => error.map(micros => millis_text(micros)) else "-")
+  "m{module} {millis_text(trim)} {range.join(" ")} {result}"
+}
+
+fn is_pass(result: Str) -> Bool { result == "trimmed" or result == "within tolerance" }
+
+fn expect_verdict(run: CommandResult, results: [Text]) {
+  passed = results.count(result => is_pass(result))
+  expect run.exit_code == if passed < 3 { 1 } else { 0 }
+  expect run.stdout.ends_with(
+    "\n\n{if passed < 3 { "FAIL" } else { "PASS" }} with these trims: "
+      + "{results.count(result => result == "trimmed")} trimmed. {passed} of 3 modules passed.\n"
+  )
+}
+
+// Runs `trim`, compares it with what `check` says of each trim, and returns the modules' results.
+fn compare_with_check(modules: [Model], cues: [(Owner, Int)], tolerance: Int) -> List<Text> {
   owners = cues.map(cue => cue.0)
   var trims = modules.map(model => Int(model.trim else 0)), results = List<Text>()
-  write_file("script", script)
+  write_file("script", script_with(cues))
   write_file("field", field_with(modules, trims))
 
   run = run_command("trim script field --tolerance {tolerance}us --out out")
@@ -1230,33 +1258,18 @@ fn compare_with_check(modules: [Model], cues: [(Owner, Int)], tolerance: Int) ->
   trials = check_each("trial", owners, tolerance)
   for module, (settled, new_trim) in steps {
     trial = trials[module]
-    result = settled
-      else if not trial.is_checked {
-        "can't be checked"
-      } else if trial.first_flagged is some(cue) {
-        "cue {cue} is flagged even when trimmed"
-      } else {
-        "trimmed"
-      }
-
+    result = settled else trial.result_of_trial()
     if result == "trimmed" { trims[module] = new_trim }
-    errors = if result == "trimmed" { trial.errors } else { first[module].errors }
-    range =
-      [errors.min(), errors.max()].map(error => error.map(micros => millis_text(micros)) else "-")
+    measured = if result == "trimmed" { trial } else { first[module] }
     expect run.stdout.lines()[1 + module].words().list().join(" ")
-      == "m{module} {millis_text(trims[module])} {range.join(" ")} {result}"
+      == measured.row(module, trims[module], result)
     results.push(result)
   }
 
-  passed = results.map(result => result == "trimmed" or result == "within tolerance")
+  passed = results.map(result => is_pass(result))
   expect read_file("out") == field_with(modules, trims)
   expect check_each("out", owners, tolerance).map(checked => checked.passes()) == passed
-  expect run.exit_code == if passed.has(false) { 1 } else { 0 }
-  expect run.stdout.ends_with(
-    "\n\n{if passed.has(false) { "FAIL" } else { "PASS" }} with these trims: "
-      + "{results.count(result => result == "trimmed")} trimmed. "
-      + "{passed.count(passes => passes)} of 3 modules passed.\n"
-  )
+  expect_verdict(run, results)
 
   results
 }
@@ -1271,20 +1284,25 @@ test "trim agrees with check, and check passes just the modules that trim counte
 }
 
 // Generated hardware is often too good or too bad to trim, so these are nearer to real modules.
+fn realistic_show(edit rng: random.Rng) -> (List<Model>, List<(Owner, Int)>) {
+  modules = List.filled_by(3, _ => Model {
+    offset: i32(rng.between(-100_000, 100_000)),
+    drift_ppm: i16(rng.between(-9000, 9000)),
+    jitter: rng.below(500),
+    delay: u16(rng.below(40_000)),
+    loss_percent: rng.below(30),
+    deaf_from_s: if rng.below(4) == 0 { rng.between(2, 5) } else { none },
+    trim: rng.between(-20_000, 20_000),
+  })
+
+  cues = List.filled_by(7, _ => (Owner(rng.below(3)), rng.below(24) * 500_000))
+  (modules, cues)
+}
+
 test "trim agrees with check on shows that are worth trimming" with scenarios {
   var rng = random.new(1), results = Set<Text>()
   for _ in 0..30 {
-    modules = List.filled_by(3, _ => Model {
-      offset: i32(rng.between(-100_000, 100_000)),
-      drift_ppm: i16(rng.between(-9000, 9000)),
-      jitter: rng.below(500),
-      delay: u16(rng.below(40_000)),
-      loss_percent: rng.below(30),
-      deaf_from_s: if rng.below(4) == 0 { rng.between(2, 5) } else { none },
-      trim: rng.between(-20_000, 20_000),
-    })
-
-    cues = List.filled_by(7, _ => (Owner(rng.below(3)), rng.below(24) * 500_000))
+    (modules, cues) = realistic_show(edit rng)
     with_files("", "", () => results.extend(compare_with_check(modules, cues, 5000)))
   }
 
@@ -1292,4 +1310,125 @@ test "trim agrees with check on shows that are worth trimming" with scenarios {
   for start in ["within", "can't", "errors", "cue", "trimmed"] {
     expect results.any(result => result.starts_with(start))
   }
+}
+
+fn nearest_multiple(trim: Int, step: Int) -> Int {
+  below = trim.floor_div(step) * step
+  [below, below + step]
+      .filter(multiple => multiple.abs() <= 1_000_000)
+      .min_by(multiple => ((multiple - trim).abs(), multiple.abs()))
+    else panic("one of them is nearer to zero than the trim")
+}
+
+// Runs `trim --step`, and compares it with `trim` alone and with what `check` says of each rounded
+// trim. Returns each module's result without the step and with it.
+fn compare_steps(
+  modules: [Model],
+  cues: [(Owner, Int)],
+  tolerance: Int,
+  step: Int,
+) -> List<(Text, Text)> {
+  owners = cues.map(cue => cue.0)
+  old_trims = modules.map(model => Int(model.trim else 0))
+  write_file("script", script_with(cues))
+  write_file("field", field_with(modules, old_trims))
+
+  command = "trim script field --tolerance {tolerance}us"
+  rows = run_command(command).stdout.lines()[1..4].map(row => row.words().map(word => copy word))
+  exact = rows.map(row => row[4..].join(" "))
+  var trims = rows.map(row => nearest_multiple(micros_of(row[1]), step)), results = copy exact
+  write_file("rounded", field_with(modules, trims))
+  for module, checked in check_each("rounded", owners, tolerance) {
+    if checked.passes() == is_pass(exact[module]) { continue }
+
+    // Rounding has changed its verdict.
+    if checked.passes() {
+      results[module] = "within tolerance"
+      continue
+    }
+
+    var others = copy trims
+    if exact[module] == "trimmed" {
+      others[module] = nearest_multiple(old_trims[module], step)
+      trims[module] = others[module]
+      write_file("other", field_with(modules, others))
+      passes = check_each("other", owners, tolerance)[module].passes()
+      results[module] = if passes { "within tolerance" } else { checked.result_of_trial() }
+    } else {
+      (settled, new_trim) = checked.next_step(trims[module], tolerance)
+      others[module] = nearest_multiple(new_trim, step)
+      write_file("other", field_with(modules, others))
+      results[module] =
+        settled else check_each("other", owners, tolerance)[module].result_of_trial()
+      if results[module] == "trimmed" { trims[module] = others[module] }
+    }
+  }
+
+  run = run_command("{command} --step {step}us --out out")
+  expect read_file("out") == field_with(modules, trims)
+  expect_verdict(run, results)
+  for module, checked in check_each("out", owners, tolerance) {
+    expect checked.passes() == is_pass(results[module])
+    expect run.stdout.lines()[1 + module].words().list().join(" ")
+      == checked.row(module, trims[module], results[module])
+  }
+
+  List.filled_by(3, module => (exact[module], results[module]))
+}
+
+test "with a step, check still passes just the modules that trim counted" (
+  modules: [Model; 3],
+  cues: [(Owner, Second, Micros); 5],
+  tolerance: u16,
+  step: Step,
+) with scenarios {
+  timed = cues.map(((owner, second, micros)) => (owner, second * 1_000_000 + micros))
+  with_files("", "", () => _ = compare_steps(modules, timed, tolerance, step))
+}
+
+test "a step changes a result only where rounding changes the verdict" with scenarios {
+  var rng = random.new(1), changes = Set<Text>()
+  for _ in 0..60 {
+    (modules, cues) = realistic_show(edit rng)
+    step = rng.between(1, 40_000)
+    with_files("", "", () => {
+      for (exact, result) in compare_steps(modules, cues, 8000, step) {
+        changes.add("{exact.cut(' ').0} to {result.cut(' ').0}")
+      }
+    })
+  }
+
+  // Rounding makes some of these modules fail. The next test has some that it makes pass.
+  for change in ["trimmed to cue", "within to cue", "within to trimmed"] {
+    expect changes.has(change)
+  }
+}
+
+// These fast clocks gain 15 ms between pulses, so a cue that's aimed before 5.015 s fires early.
+// m0's new trim does that once it's rounded, and m2's even when it's exact. m1 has a cue at 0 s.
+test "a module is counted if its old trim passes once it's rounded, whatever its new one does"
+    with scenarios {
+  perfect = Model {
+    offset: 0,
+    drift_ppm: 0,
+    jitter: none,
+    delay: 0,
+    loss_percent: 0,
+    deaf_from_s: none,
+    trim: none,
+  }
+
+  modules = [
+    Model { ..perfect, drift_ppm: 15_000, delay: 15_700, trim: 9000 },
+    Model { ..perfect, delay: 5000, trim: 13_000 },
+    Model { ..perfect, drift_ppm: 15_000, delay: 15_500, trim: 9000 },
+  ]
+  cues: List<(Owner, Int)> = [(0, 5_031_000), (1, 0), (1, 5_000_000), (2, 5_027_000)]
+  with_files("", "", () => {
+    expect compare_steps(modules, cues, 5500, 10_000) == [
+      ("trimmed", "within tolerance"),
+      ("errors too far apart", "within tolerance"),
+      ("cue q3 is flagged even when trimmed", "within tolerance"),
+    ]
+  })
 }
