@@ -121,15 +121,33 @@ fn check(script: cli.File, field: cli.File, options: Options) -> u8 {
   if report.passes { 0 } else { 1 }
 }
 
+spec fn is_as_asked(
+  advised: Show,
+  broadcast: Broadcast,
+  jobs: Jobs,
+  tolerance: Int,
+  planned: Show,
+  options: Options,
+) -> Bool {
+  advised == planned
+    and broadcast.cues == planned.cues
+    and broadcast.interval == options.sync_every.micros()
+    and jobs == options.jobs
+    and tolerance == options.tolerance.micros()
+}
+
 // Whether this is the advice on the whole show, as the options asked for it.
-spec fn is_advice_on(planned: Show, advice: [Advice], options: Options) -> Bool {
-  any trimming.advise(advised, broadcast, jobs, tolerance) returned given {
-    advised == planned
-      and broadcast.cues == planned.cues
-      and broadcast.interval == options.sync_every.micros()
-      and jobs == options.jobs
-      and tolerance == options.tolerance.micros()
-      and given == advice
+spec fn is_advice_on(planned: Show, advice: [Advice], options: Options, step: Step?) -> Bool {
+  if step is none {
+    any trimming.advise(advised, broadcast, jobs, tolerance) returned given {
+      is_as_asked(advised, broadcast, jobs, tolerance, planned, options) and given == advice
+    }
+  } else {
+    any trimming.advise_in_steps(advised, broadcast, jobs, tolerance, size) returned given {
+      is_as_asked(advised, broadcast, jobs, tolerance, planned, options)
+        and size == step
+        and given == advice
+    }
   }
 }
 
@@ -154,7 +172,7 @@ fn trim(script: cli.File, field: cli.File, options: Options, step: Step?, out: P
       (any read_show(_, _) returned (as_read, field_text) {
         as_read == planned and (out is none or is_saved(field_text, advice))
       })
-        and is_advice_on(planned, advice, options)
+        and is_advice_on(planned, advice, options, step)
         and is_table_printed(report)
         and (result == 0) == report.passes
     }
@@ -162,6 +180,7 @@ fn trim(script: cli.File, field: cli.File, options: Options, step: Step?, out: P
 
   // No module starts until the file's name was found to be free, and without one nothing is saved.
   claim before trimming.advise(_, _, _, _) { out is none or io.exists returned false }
+  claim before trimming.advise_in_steps(_, _, _, _, _) { out is none or io.exists returned false }
   claim if out is none { io.save_new never called }
 
   (planned, field_text) = read_show(script, field) catch e { return report_error(2, e.message) }

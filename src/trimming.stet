@@ -286,6 +286,25 @@ pub fn advise(show: Show, broadcast: Broadcast, jobs: Jobs, tolerance: Tolerance
   advice
 }
 
+// Whether the finding is from a dry run of this broadcast, in which the module had this trim.
+spec fn is_measured(
+  finding: Finding,
+  show: Show,
+  broadcast: Broadcast,
+  module: Size,
+  trim: Trim,
+  tolerance: Tolerance,
+) -> Bool {
+  any rehearsal.rehearse(modules, sent, _, left_out) returned answers {
+    sent == broadcast
+      and not left_out.has(module)
+      and show.modules.get(module)?.hardware is some(own)
+      and modules.get(module)?.hardware == Hardware { ..own, trim_ms: trim }
+      and answers.size == show.modules.size
+      and identical(finding, judge.judge(show, answers, tolerance)[module])
+  }
+}
+
 // Runs the show on the modules that are given a trim here, each with that trim.
 fn run_with(
   show: Show,
@@ -294,8 +313,30 @@ fn run_with(
   tolerance: Tolerance,
   trims: [Trim?],
 ) -> List<Finding> {
+  require trims.size == show.modules.size
+  claim rehearsal.rehearse.calls.size == 1
+  claim if succeeds { result.size == trims.size }
+  claim if succeeds {
+    every module, finding in result {
+      finding.is_in_order()
+        and if trims[module] is some(trim) {
+          is_measured(finding, show, broadcast, module, trim, tolerance)
+            and (not finding.passes() or has_passed(show, broadcast, module, trim, tolerance))
+        }
+    }
+  }
+
   var retrimmed = show.modules, left_out = Set<Size>()
   for module, trim in trims {
+    invariant retrimmed.size == show.modules.size
+    invariant every n, own in show.modules {
+      if n < module and trims[n] is some(given) {
+        retrimmed[n].hardware == Hardware { ..own.hardware, trim_ms: given } and not left_out.has(n)
+      } else {
+        retrimmed[n].hardware == own.hardware and left_out.has(n) == (n < module)
+      }
+    }
+
     if trim is none { left_out.add(module) } else { retrimmed[module].hardware.trim_ms = trim }
   }
 
@@ -375,6 +416,52 @@ pub fn advise_in_steps(
   tolerance: Tolerance,
   step: Step,
 ) -> List<Advice> {
+  claim if succeeds { result.size == show.modules.size }
+  claim rehearsal.rehearse.calls.size <= 4
+  claim if succeeds {
+    every one in result { one.trim.units % step == 0 }
+  }
+
+  // No module is counted as passing with a trim that it hasn't passed with.
+  claim if succeeds {
+    every module, one in result {
+      if one.outcome is :within_tolerance | :trimmed {
+        has_passed(show, broadcast, module, one.trim, tolerance)
+      }
+    }
+  }
+
+  // A module that isn't trimmed has its old trim, rounded.
+  claim if succeeds {
+    every module, one in result {
+      one.outcome is :trimmed or one.trim == rounded(show.modules[module].hardware.trim(), step)
+    }
+  }
+
+  // Advice that needs no rounding stays as it is. Any other has its errors measured again, and
+  // keeps its result unless the rounded trim had a fault or the opposite verdict.
+  claim if succeeds {
+    any advise(_, _, _, _) returned exact {
+      every module, one in result {
+        trim = rounded(exact[module].trim, step)
+        if trim == exact[module].trim {
+          one == exact[module]
+        } else {
+          (any finding: Finding {
+            is_measured(finding, show, broadcast, module, one.trim, tolerance)
+              and are_errors_of(one.errors, show, finding)
+          })
+            and any retest: Finding {
+              is_measured(retest, show, broadcast, module, trim, tolerance)
+                and (retest.fault is not none
+                  or retest.passes() != (exact[module].outcome is :within_tolerance | :trimmed)
+                  or (one.trim == trim and one.outcome == exact[module].outcome))
+            }
+        }
+      }
+    }
+  }
+
   exact = advise(show, broadcast, jobs, tolerance)
   retests = run_with(show, broadcast, jobs, tolerance, exact.map(one => trim_to_retest(one, step)))
   fallback_trims = List.filled_by(exact.size, module => {
