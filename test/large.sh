@@ -25,6 +25,13 @@ echo 'FAIL: 18,000 cues within 10 ms, 2,000 flagged, 0 not checked. 900 of 1,000
 [ "$(tail -n 1 out)" = 'PASS with these trims: 100 trimmed. 1,000 of 1,000 modules passed.' ]
 "$PROGRAM" check script.csv trimmed.csv > out
 
+# Those trims still pass once they're rounded, and they aren't trimmed again.
+"$PROGRAM" trim script.csv trimmed.csv --step 5ms --out rounded.csv > out
+[ "$(tail -n 1 out)" = 'PASS with these trims: 0 trimmed. 1,000 of 1,000 modules passed.' ]
+[ "$(grep -c ',15\.000$' rounded.csv)" = 100 ]
+[ "$(grep -c ',0\.000$' rounded.csv)" = 900 ]
+"$PROGRAM" check script.csv rounded.csv > out
+
 # The latest cue that a script can hold, on the most extreme clocks. The fast one gets there halfway
 # between two pulses, and the slow one is set right by the pulse that comes with the cue.
 printf 'cue,module,time_s\n1,fast,1000000000\n1,slow,1000000000\n' > script.csv
