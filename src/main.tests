@@ -595,6 +595,50 @@ test "a file that can't be used is named" with scenarios {
   })
 }
 
+test "a script whose ditto marks join two rows is refused, and nothing is run or written"
+    with scenarios {
+  (script, line) = each(
+    ("cue,module,time_s,effect\n1,a,5,red peony\n2,a,6,\"\n3,b,7,\"\n", 3),
+    ("cue,module,effect,time_s\r\n1,a,red peony,5\r\n2,a,willow,6\r\n3,a,\",7\r\n4,b,\",8\r\n", 4),
+  )
+  with_files(script, "module,delay_ms\na,2\nb,500\n", () => {
+    expect run_command(each("check script field", "trim script field --out out")) == CommandResult {
+      exit_code: 2,
+      stderr: "dryrun: script: line {line}: a cell has both a line break and a comma, "
+        + "so a stray quote may have joined rows\n",
+    }
+
+    expect Exec.calls.is_empty() and read_file("out") is none
+  })
+}
+
+test "a script's cell may have a line break, a comma or a quote" with scenarios {
+  script = """
+    cue,module,time_s,effect
+    1,a,5,"red peony
+    wide fan"
+    2,a,6,"red, white"
+    3,b,7,"3"" palm"
+    """
+  with_files(script, "module,delay_ms\na,2\nb,500\n", () => {
+    expect run_command("check script field") == CommandResult {
+      exit_code: 1,
+      stdout: """
+        MODULE  PULSES  OFFSET (ms)  DRIFT (ppm)  CUES  RESULT
+        a          9/9        0.000          0.0     2  within tolerance
+        b          9/9        0.000          0.0     1  1 flagged
+
+        Flagged:
+        MODULE  CUE  SCRIPTED (s)  CORRECTED (s)  ERROR (ms)
+        b       3        7.000000       7.500000    +500.000
+
+        FAIL: 2 cues within 10 ms, 1 flagged, 0 not checked. 1 of 2 modules passed.
+
+        """,
+    }
+  })
+}
+
 test "a module answers on standard output" with scenarios {
   with_files("", "", () => {
     input = "arm 0\ncue 0 0 500000\nsync 0\nsync 1000000\ndisarm\n"
