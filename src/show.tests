@@ -67,6 +67,71 @@ test "a script with a mistake is refused" {
     == "line 3: module north already has cue 1"
 }
 
+type Position = Int where 0 <= it <= 3
+
+// Returns a row of a script that has a column of notes at this position.
+fn with_note(cells: [Text], position: Position, note: Text) -> List<Text> {
+  var row = copy cells
+  row.insert(position, note)
+  row
+}
+
+test "wherever ditto marks are typed, a script that's accepted has a cue for each line" (
+  dittos: [(Position, Position?); 3],
+  notes: Position,
+  line_ending: csv.LineEnding,
+) {
+  var rows = List.filled_by(4, n => with_note(["{n}", "north", "{n}"], notes, "comet"))
+  for (row, column) in dittos[..each(1..=3)] { rows[row][column else notes] = "\"" }
+
+  var script = with_note(["cue", "module", "time_s"], notes, "effect").join(",")
+  for row in rows { script += "{line_ending.text()}{row.join(",")}" }
+  planned = parse_script(script, parse_field(two_modules)) catch _ { return }
+  expect planned.cues.size == rows.size
+}
+
+table Piece | text: Str {
+  word      | "red"
+  comma     | ","
+  quote     | "\""
+  lf        | "\n"
+  crlf      | "\r\n"
+  cr        | "\r"
+}
+
+test "a script is refused just if a cell has a line break and a comma, at the first such row" (
+  notes: [[Piece; 2]; 4],
+  position: Position,
+  line_ending: csv.LineEnding,
+) {
+  var writer = csv.Writer.for_programs(',', line_ending), script = "", expected = ""
+  for n, pieces in notes {
+    is_joined = pieces.has(:comma) and pieces.any(piece => piece is :lf | :crlf | :cr)
+    if is_joined and expected.is_empty() { expected = joined_at(script.count("\n") + 1) }
+
+    cells: List<Text> = if n == 0 { ["cue", "module", "time_s"] } else { ["{n}", "north", "{n}"] }
+    writer.write_row(with_note(cells, position, "{pieces[0].text}{pieces[1].text}"))
+    script += writer.take_text()
+  }
+
+  expect refusal(two_modules, script) == expected
+}
+
+fn joined_at(line: Int) -> Text {
+  "line {line}: a cell has both a line break and a comma, so a stray quote may have joined rows"
+}
+
+test "joined rows are named, whatever else they or the other rows get wrong" {
+  (rows, line) = each(
+    ("1,north,\",x\n2,north,\",x\n", 2),                // The time isn't a number.
+    ("1,north,1,\"\n2,\",2,x\n", 2),                    // There are too many cells.
+    ("1,north,1,\"\n2,north,2,\"\n3,north,3,\"\n", 2),  // The last quote isn't closed.
+    ("1,west,1,x\n\n2,north,2,\"\n3,north,3,\"\n", 4),  // There's no such module.
+  )
+  expect refusal(two_modules, "{each("", "\u{feff}")}cue,module,time_s,effect\n{rows}")
+    == joined_at(line)
+}
+
 test "a cue's time is never guessed or rounded" {
   time = each("", "-1", "1:30", "0.0000001", "1000000001", "NaN")
   expect refusal(two_modules, "cue,module,time_s\n1,north,{time}\n").contains("time_s")
