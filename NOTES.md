@@ -27,6 +27,7 @@
 14. `trim` never changes a file that already exists.
 15. With `--step`, every trim that's printed or written is a multiple of the step, and at most
     1000 ms either way.
+16. A show is never passed with a cue's row swallowed by another row's cell.
 
 ## Other rules
 - A pulse is usable if it's one of the show's, and was sent later than the module's last usable
@@ -66,6 +67,9 @@
   twice, a module has two cues of one name, two columns have the same name (even ignored ones), or
   the field has an unknown column or an empty cell outside `deaf_from_s` and `trim_ms`. Two modules
   may use the same cue name.
+- A script's cell that has a line break and a comma is reported ahead of the script's other mistakes,
+  unless its CSV is broken before that row ends. A CR alone counts as a line break. The field's cells
+  have no such limit, since a cue whose module was swallowed is refused anyway.
 - Times are exact to the microsecond and go up to a billion seconds, and drift up to a million ppm
   either way. A number that's finer or larger is refused, and never rounded.
 - A module's earliest and latest errors count every cue that has a corrected time, even one that's

@@ -119,8 +119,41 @@ pub fn with_trims(text: Str, trims: [Trim]) -> Text {
   csv.with_changes(text, csv.Writer.for_programs(','), changes)
 }
 
+// A quoted cell runs on to the next quote, so two stray ones make a cell of all that's between.
+fn may_hold_a_row(cell: Str) -> Bool { cell.has(',') and (cell.has('\n') or cell.has('\r')) }
+
+// Returns the line on which the first row with such a cell begins. The header counts as a row, and
+// so does one of the wrong length.
+fn first_joined_row(text: Str) -> Size? {
+  var reader = csv.reader(text, ',')
+  loop {
+    has_row = reader.next() catch _ { return none }  // Reading the cues will refuse it.
+    if not has_row { return none }
+    if reader.row.any(cell => may_hold_a_row(cell)) { return reader.line }
+  }
+}
+
 // Reads a script, which has a row for each cue, for a field that has these modules.
 pub fn parse_script(text: Str, take modules: List<Module>) -> Show {
+  claim if succeeds {
+    result.modules == modules and not result.cues.is_empty() and result.has_distinct_cues()
+  }
+
+  claim if succeeds {
+    any read_cues(script, _) returned planned { script == text and result == planned }
+  }
+
+  if first_joined_row(text) is some(line) {
+    fail Mistake {
+      message: "line {line}: a cell has both a line break and a comma, "
+        + "so a stray quote may have joined rows",
+    }
+  }
+
+  read_cues(text, modules)
+}
+
+fn read_cues(text: Str, take modules: List<Module>) -> Show {
   claim if succeeds {
     result.modules == modules and not result.cues.is_empty() and result.has_distinct_cues()
   }

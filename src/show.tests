@@ -82,7 +82,7 @@ test "wherever ditto marks are typed, a script that's accepted has a cue for eac
   line_ending: csv.LineEnding,
 ) {
   var rows = List.filled_by(4, n => with_note(["{n}", "north", "{n}"], notes, "comet"))
-  for (row, column) in dittos[..each(1..=3)] { rows[row][column else notes] = "\"" }
+  for (row, column) in dittos[..each(0..=3)] { rows[row][column else notes] = "\"" }
 
   var script = with_note(["cue", "module", "time_s"], notes, "effect").join(",")
   for row in rows { script += "{line_ending.text()}{row.join(",")}" }
