@@ -61,8 +61,7 @@
 - Modules are listed in the field's order, and each one's cues in the script's order.
 - A control character in a name is printed as U+FFFD, so a name can't add a line to the report. Names
   are compared byte for byte, so two that differ only in such characters look the same there.
-- Jitter and loss are random, but the same files and options give the same report, unless a module
-  has a fault. A module's luck depends on its position in the field.
+- The same files and options give the same report, unless a module has a fault.
 - Files are refused if the script is empty, a cue's module isn't in the field, a module is listed
   twice, a module has two cues of one name, two columns have the same name (even ignored ones), or
   the field has an unknown column or an empty cell outside `deaf_from_s` and `trim_ms`. Two modules

@@ -189,6 +189,18 @@ test "a cue that's due before its module has heard a pulse is late" with scenari
   })
 }
 
+test "running again repeats a module's luck, and moving its row changes it" with scenarios {
+  script = "cue,module,time_s\n1,a,0.5\n2,b,5\n3,c,6\n"
+  with_files(script, "module,loss_percent\na,20\nb,0\nc,0\n", () => {
+    run = run_command("check script field")
+    expect run.exit_code == 0 and run_command("check script field") == run
+
+    write_file("moved", "module,loss_percent\nb,0\nc,0\na,20\n")
+    expect rows_of(run_command("check script moved").stdout, "Flagged")
+      == ["a 1 0.500000 1.000000 +500.000"]
+  })
+}
+
 test "a module that hears no pulse is unestimated, and has no fault" with scenarios {
   with_files(one_cue, "module,loss_percent\nnorth,100\n", () => {
     expect run_command("check script field").stdout.lines()[1].words().list().join(" ")
