@@ -772,6 +772,62 @@ test "a module that no trim helps keeps its old trim and errors, and is told why
   })
 }
 
+test "a module that only needs its old trim removed is trimmed to 0" with scenarios {
+  with_files("cue,module,time_s\n1,a,0\n2,a,5\n", "module,delay_ms,trim_ms\na,2,25\n", () => {
+    expect run_command("trim script field --out out") == CommandResult {
+      stdout: """
+        MODULE  TRIM (ms)  EARLIEST (ms)  LATEST (ms)  RESULT
+        a           0.000         +2.000       +2.000  trimmed
+
+        PASS with these trims: 1 trimmed. 1 of 1 module passed.
+
+        """,
+    }
+
+    expect read_file("out") == "module,delay_ms,trim_ms\na,2,0.000\n"
+  })
+}
+
+test "0 is tried only for errors that are too far apart, and they stay so if it fails"
+    with scenarios {
+  script = """
+    cue,module,time_s
+    1,slow,0
+    2,slow,5
+    3,near,0
+    4,near,6
+    5,plain,0.5
+    6,plain,40
+    7,stale,0
+    8,stale,7
+    """
+  field = """
+    module,delay_ms,drift_ppm,deaf_from_s,trim_ms
+    slow,15,0,,40
+    near,2,0,,20
+    plain,0,1000,11,
+    stale,10,0,,30.4
+    """
+  with_files(script, field, () => {
+    expect run_command("trim script field") == CommandResult {
+      exit_code: 1,
+      stdout: """
+        MODULE  TRIM (ms)  EARLIEST (ms)  LATEST (ms)  RESULT
+        slow      +40.000        -25.000      +15.000  errors too far apart
+        near      +12.000        -10.000       +2.000  trimmed
+        plain       0.000        -29.970       -0.500  errors too far apart
+        stale       0.000        +10.000      +10.000  trimmed
+
+        FAIL with these trims: 2 trimmed. 2 of 4 modules passed.
+
+        """,
+    }
+
+    // `plain` has no trim to remove, so it isn't run again.
+    expect Exec.calls.size == 7
+  })
+}
+
 // Aimed before the pulse at 60 s, the cue is timed from the one at 0 s, and so the drift shows.
 test "a trim that looks right isn't given if it fails its dry run" with scenarios {
   script = "cue,module,time_s\n1,north,60\n2,south,60\n"
@@ -1191,6 +1247,26 @@ test "a module that passes once its old trim is rounded is counted, but isn't tr
 
     expect run_command("check script out --tolerance 10ms").stdout
       .ends_with(" 2 of 2 modules passed.\n")
+  })
+}
+
+// Without a step, `a` is within tolerance, `b` is trimmed to 14.5 ms, and `c` fails its trial.
+test "0 is tried for errors that are too far apart once the old trim is rounded" with scenarios {
+  script = "cue,module,time_s\n1,a,0\n2,a,5\n3,b,0\n4,b,6\n5,c,0\n6,c,7\n"
+  field = "module,delay_ms,trim_ms\na,6,14\nb,6,17\nc,15,13\n"
+  with_files(script, field, () => {
+    expect run_command("trim script field --step 25ms") == CommandResult {
+      exit_code: 1,
+      stdout: """
+        MODULE  TRIM (ms)  EARLIEST (ms)  LATEST (ms)  RESULT
+        a           0.000         +6.000       +6.000  trimmed
+        b           0.000         +6.000       +6.000  trimmed
+        c         +25.000        -10.000      +15.000  cue 5 is flagged even when trimmed
+
+        FAIL with these trims: 2 trimmed. 2 of 3 modules passed.
+
+        """,
+    }
   })
 }
 
