@@ -1326,13 +1326,20 @@ fn micros_of(millis: Str) -> Int { Millis.read(millis)?.units else panic("it's a
 
 fn millis_text(micros: Int) -> Text { "{if micros > 0 { "+" } else { "" }}{Millis.units(micros)}" }
 
+fn Checked.is_too_far_apart(self, tolerance: Int) -> Bool {
+  @is_checked and @errors.any(one => @errors.any(other => one - other > 2 * tolerance))
+}
+
 // Returns the module's result by the first four rules, or else the trim that's to be tried.
 fn Checked.next_step(self, trim: Int, tolerance: Int) -> (Text?, Int) {
   if @passes() { return ("within tolerance", trim) }
   if not @is_checked { return ("can't be checked", trim) }
+  if @is_too_far_apart(tolerance) {
+    return if trim == 0 { ("errors too far apart", 0) } else { (none, 0) }
+  }
+
   sorted = @errors.sorted()
   (earliest, latest) = (sorted[0], sorted[sorted.size - 1])
-  if latest - earliest > 2 * tolerance { return ("errors too far apart", trim) }
   new_trim = trim + (earliest + latest).sign() * ((earliest + latest).abs() / 2)
   if new_trim.abs() > 1_000_000 { ("needs too large a trim", trim) } else { (none, new_trim) }
 }
@@ -1353,9 +1360,10 @@ fn script_with(cues: [(Owner, Int)]) -> Text {
 }
 
 // Returns the module's result by the last three rules.
-fn Checked.result_of_trial(self) -> Text {
+fn Checked.result_of_trial(self, was_too_far_apart: Bool = false) -> Text {
   if not @is_checked { return "can't be checked" }
-  if @first_flagged is some(cue) { "cue {cue} is flagged even when trimmed" } else { "trimmed" }
+  cue = @first_flagged else return "trimmed"
+  if was_too_far_apart { "errors too far apart" } else { "cue {cue} is flagged even when trimmed" }
 }
 
 // Returns the module's row in the table, with single spaces between its words.
@@ -1390,7 +1398,7 @@ fn compare_with_check(modules: [Model], cues: [(Owner, Int)], tolerance: Int) ->
   trials = check_each("trial", owners, tolerance)
   for module, (settled, new_trim) in steps {
     trial = trials[module]
-    result = settled else trial.result_of_trial()
+    result = settled else trial.result_of_trial(first[module].is_too_far_apart(tolerance))
     if result == "trimmed" { trims[module] = new_trim }
     measured = if result == "trimmed" { trial } else { first[module] }
     expect run.stdout.lines()[1 + module].words().list().join(" ")
@@ -1444,6 +1452,24 @@ test "trim agrees with check on shows that are worth trimming" with scenarios {
   }
 }
 
+type Delay = Int where 0 <= it <= 10_000
+type StaleTrim = Int where 0 <= it <= 60_000
+
+// Each of these passes with no trim. It has a cue so near the start that a trim may not move it.
+test "a good module is never given up on for its old trim" (modules: [(Delay, StaleTrim, u16); 3])
+    with scenarios {
+  var script = "cue,module,time_s\n", field = "module,delay_ms,trim_ms\n"
+  for n, (delay, trim, opening) in modules {
+    script += "1,m{n},{Seconds.units(opening)}\n2,m{n},2\n"
+    field += "m{n},{Millis.units(delay)},{Millis.units(trim)}\n"
+  }
+
+  with_files(script, field, () => {
+    expect run_command("trim script field --out out").exit_code == 0
+    expect run_command("check script out").exit_code == 0
+  })
+}
+
 fn nearest_multiple(trim: Int, step: Int) -> Int {
   below = trim.floor_div(step) * step
   [below, below + step]
@@ -1471,6 +1497,18 @@ fn compare_steps(
   var trims = rows.map(row => nearest_multiple(micros_of(row[1]), step)), results = copy exact
   write_file("rounded", field_with(modules, trims))
   for module, checked in check_each("rounded", owners, tolerance) {
+    var others = copy trims
+    is_too_far_apart = checked.is_too_far_apart(tolerance)
+    has_old_trim = trims[module] == nearest_multiple(old_trims[module], step)
+    if is_too_far_apart and has_old_trim and exact[module] != "can't be checked" {
+      others[module] = 0
+      write_file("other", field_with(modules, others))
+      trial = check_each("other", owners, tolerance)[module].result_of_trial(true)
+      if trial == "trimmed" { trims[module] = 0 }
+      if trial == "trimmed" or is_pass(exact[module]) { results[module] = trial }
+      continue
+    }
+
     if checked.passes() == is_pass(exact[module]) { continue }
 
     // Rounding has changed its verdict.
@@ -1479,7 +1517,6 @@ fn compare_steps(
       continue
     }
 
-    var others = copy trims
     if exact[module] == "trimmed" {
       others[module] = nearest_multiple(old_trims[module], step)
       trims[module] = others[module]
