@@ -4,6 +4,10 @@
 - `--step` was asked to leave the results, the last line and the exit code as they are. But rounding
   a trim can make its module fail, or pass, and then that clashes with rule 12. For just those
   modules rule 12 is kept, and the result changes as README.md says. Is that what the owner wants?
+- With `--step`, 0 can't always be tried within four dry runs. A module whose new trim fails once it's
+  rounded needs the fourth for its old trim, rounded, unless both round to the same. So it doesn't try
+  0, even if either run leaves its errors too far apart. One such has no delay, a trim of 19 ms, cues at
+  0 s and 5 s, and a step of 12 ms. It fails, though 0 would pass. Is that worth a fifth dry run?
 
 ## Rules that must always hold
 1. A module is armed before it's sent any cue.
@@ -79,7 +83,9 @@
   in the field, and so its luck, and gets the whole script and the whole `--timeout` again.
 - With `--step`, the two dry runs are followed by up to two more, on the same terms as the second.
   The third starts only the modules whose trim was changed by rounding, and the fourth only those that
-  this made fail, and that have another trim to go to. Only the nearest multiple of a trim is tried.
+  failed it, and that have another trim to go to. Only the nearest multiple of a trim is tried.
+- A module that fails without `--step`, and tries 0 only because rounding left its errors too far
+  apart, keeps the result that it had without `--step` if that trial flags a cue.
 - A module that has a fault in any of those runs can't be checked, even if a later one goes well.
 - `--out` refuses a name that's taken by anything, even a folder or a link that leads nowhere. A file
   that appears while the modules run is left alone too, and then the exit code is 3.

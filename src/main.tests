@@ -1231,14 +1231,14 @@ test "a module that fails once its old trim is rounded is trimmed, if it can be"
 // Without a step, `a` needs too large a trim, and `b` has its errors too far apart.
 test "a module that passes once its old trim is rounded is counted, but isn't trimmed"
     with scenarios {
-  script = "cue,module,time_s\n1,a,5\n2,b,0\n3,b,6\n"
-  field = "module,delay_ms,trim_ms\na,1005,994\nb,0,24\n"
+  script = "cue,module,time_s\n1,a,5\n2,b,0.04\n3,b,6\n"
+  field = "module,delay_ms,trim_ms\na,1005,994\nb,45,62\n"
   with_files(script, field, () => {
     expect run_command("trim script field --step 50ms --out out") == CommandResult {
       stdout: """
         MODULE  TRIM (ms)  EARLIEST (ms)  LATEST (ms)  RESULT
         a       +1000.000         +5.000       +5.000  within tolerance
-        b           0.000          0.000        0.000  within tolerance
+        b         +50.000         -5.000       +5.000  within tolerance
 
         PASS with these trims: 0 trimmed. 2 of 2 modules passed.
 
@@ -1555,7 +1555,7 @@ test "with a step, check still passes just the modules that trim counted" (
   with_files("", "", () => _ = compare_steps(modules, timed, tolerance, step))
 }
 
-test "a step changes a result only where rounding changes the verdict" with scenarios {
+test "a step changes a result only where it changes the verdict" with scenarios {
   var rng = random.new(1), changes = Set<Text>()
   for _ in 0..60 {
     (modules, cues) = realistic_show(edit rng)
@@ -1574,7 +1574,7 @@ test "a step changes a result only where rounding changes the verdict" with scen
 }
 
 // These fast clocks gain 15 ms between pulses, so a cue that's aimed before 5.015 s fires early.
-// m0's new trim does that once it's rounded, and m2's even when it's exact. m1 has a cue at 0 s.
+// m0's new trim does that once it's rounded, and m2's even when it's exact. m1 has an early cue.
 test "a module is counted if its old trim passes once it's rounded, whatever its new one does"
     with scenarios {
   perfect = Model {
@@ -1589,10 +1589,10 @@ test "a module is counted if its old trim passes once it's rounded, whatever its
 
   modules = [
     Model { ..perfect, drift_ppm: 15_000, delay: 15_700, trim: 9000 },
-    Model { ..perfect, delay: 5000, trim: 13_000 },
+    Model { ..perfect, delay: 15_000, trim: 24_000 },
     Model { ..perfect, drift_ppm: 15_000, delay: 15_500, trim: 9000 },
   ]
-  cues: List<(Owner, Int)> = [(0, 5_031_000), (1, 0), (1, 5_000_000), (2, 5_027_000)]
+  cues: List<(Owner, Int)> = [(0, 5_031_000), (1, 9500), (1, 5_000_000), (2, 5_027_000)]
   with_files("", "", () => {
     expect compare_steps(modules, cues, 5500, 10_000) == [
       ("trimmed", "within tolerance"),

@@ -24,7 +24,19 @@ pub type Outcome =
 pub data Advice { trim: Trim, errors: Errors?, outcome: Outcome }
 
 // What the first dry run says about a module: its outcome, or a new trim for the second.
-type Proposal = settled(Outcome) | trial(Trim)
+type Proposal =
+  | settled(Outcome)
+  | trial(Trim)
+  // A trial of 0. The old trim may be what spread the errors, as it can't move an opening cue.
+  | removal
+
+fn Proposal.trim(self) -> Trim? {
+  match self {
+    :settled(_) => none
+    :trial(trim) => trim
+    :removal => 0
+  }
+}
 
 // The cue's error, if it has a corrected time.
 spec fn error_in(show: Show, judgment: Judgment) -> Int? {
@@ -67,7 +79,7 @@ spec fn is_proposed(
   any errors: Errors {
     are_errors_of(errors, show, finding)
       and if errors.latest - errors.earliest > 2 * tolerance {
-        proposal is :settled(:too_far_apart)
+        if trim == 0 { proposal is :settled(:too_far_apart) } else { proposal is :removal }
       } else if centred(trim, errors).abs() > 1_000_000 {
         proposal is :settled(:too_large)
       } else {
@@ -110,6 +122,13 @@ spec fn is_concluded(
       } else {
         keeps_old
       }
+    :removal => if trial.passes() {
+      advice.outcome is :trimmed and advice.trim == 0 and are_errors_of(advice.errors, show, trial)
+    } else if cant_be_checked(trial) {
+      advice.outcome is :unchecked and keeps_old
+    } else {
+      advice.outcome is :too_far_apart and keeps_old
+    }
   }
 }
 
@@ -143,7 +162,9 @@ fn propose(show: Show, finding: Finding, trim: Trim, tolerance: Tolerance) -> Pr
   if not is_checked(finding) { return :settled(:unchecked) }
 
   errors = errors_of(show, finding) else panic("a flagged cue has a corrected time")
-  if errors.latest - errors.earliest > 2 * i128(tolerance) { return :settled(:too_far_apart) }
+  if errors.latest - errors.earliest > 2 * i128(tolerance) {
+    return if trim == 0 { :settled(:too_far_apart) } else { :removal }
+  }
 
   midpoint = (errors.earliest + errors.latest) / 2
   :trial(Trim.of(Millis.units(trim.units + midpoint)) else return :settled(:too_large))
@@ -170,10 +191,11 @@ fn conclude(
 
   outcome = match proposal {
     :settled(settled) => settled
-    :trial(_) => outcome_of_trial(trial)
+    :removal if outcome_of_trial(trial) is :still_flagged(_) => :too_far_apart
+    :trial(_) | :removal => outcome_of_trial(trial)
   }
 
-  if proposal is :trial(trim) and outcome is :trimmed {
+  if proposal.trim() is some(trim) and outcome is :trimmed {
     Advice { trim, errors: errors_of(show, trial), outcome }
   } else {
     Advice { trim: old_trim, errors: errors_of(show, first), outcome }
@@ -230,14 +252,12 @@ pub fn advise(show: Show, broadcast: Broadcast, jobs: Jobs, tolerance: Tolerance
           old_trim = show.modules[module].hardware.trim()
           finding = judge.judge(show, first, tolerance)[module]
           trial = judge.judge(show, second, tolerance)[module]
-          proposal: Proposal = if left_out.has(module) {
-            :settled(one.outcome)
-          } else {
-            :trial(retrimmed[module].hardware.trim())
+          tried: Trim? = if left_out.has(module) { none } else { retrimmed[module].hardware.trim() }
+          any proposal: Proposal {
+            is_proposed(proposal, show, finding, old_trim, tolerance)
+              and proposal.trim() == tried
+              and is_concluded(one, show, old_trim, finding, proposal, trial)
           }
-
-          is_proposed(proposal, show, finding, old_trim, tolerance)
-            and is_concluded(one, show, old_trim, finding, proposal, trial)
         }
       }
     }
@@ -253,7 +273,7 @@ pub fn advise(show: Show, broadcast: Broadcast, jobs: Jobs, tolerance: Tolerance
 
     invariant every n, own in show.modules {
       hardware = retrimmed[n].hardware
-      if proposals.get(n) is some(:trial(trim)) {
+      if proposals.get(n)?.trim() is some(trim) {
         hardware == Hardware { ..own.hardware, trim_ms: trim } and not left_out.has(n)
       } else {
         hardware == own.hardware and left_out.has(n) == (n < module)
@@ -261,9 +281,9 @@ pub fn advise(show: Show, broadcast: Broadcast, jobs: Jobs, tolerance: Tolerance
     }
 
     proposal = propose(show, finding, show.modules[module].hardware.trim(), tolerance)
-    match proposal {
-      :settled(_) => left_out.add(module)
-      :trial(trim) => retrimmed[module].hardware.trim_ms = trim
+    match proposal.trim() {
+      none => left_out.add(module)
+      some(trim) => retrimmed[module].hardware.trim_ms = trim
     }
 
     proposals.push(proposal)
@@ -353,7 +373,28 @@ fn Proposal.rounded(self, step: Step) -> Proposal {
   if self is :trial(trim) { :trial(rounded(trim, step)) } else { self }
 }
 
-// The trim that a module goes to next, if it passed until its trim was rounded for the `retest`.
+// What's proposed from the `retest`, if that was of the module's old trim, rounded. One that was
+// within tolerance starts afresh. Any other has had its new trim, but may not have tried 0.
+fn propose_again(
+  show: Show,
+  old_trim: Trim,
+  advice: Advice,
+  retest: Finding,
+  tolerance: Tolerance,
+  step: Step,
+) -> Proposal? {
+  trim = rounded(old_trim, step)
+  if trim_to_retest(advice, step) != trim { return none }
+
+  proposal = propose(show, retest, trim, tolerance)
+  match advice.outcome {
+    :within_tolerance => proposal.rounded(step)
+    :trimmed | :too_large | :still_flagged(_) if proposal is :removal => proposal
+    else => none
+  }
+}
+
+// The trim that a module goes to next, if its trim was rounded for the `retest` and failed it.
 fn fallback_trim(
   show: Show,
   old_trim: Trim,
@@ -362,13 +403,12 @@ fn fallback_trim(
   tolerance: Tolerance,
   step: Step,
 ) -> Trim? {
-  trim = try trim_to_retest(advice, step)
-  if retest.passes() { return none }
-  if advice.outcome is :trimmed { return rounded(old_trim, step) }
-  if advice.outcome is not :within_tolerance { return none }
+  if trim_to_retest(advice, step) is none or retest.passes() { return none }
+  if propose_again(show, old_trim, advice, retest, tolerance, step) is some(proposal) {
+    return proposal.trim()
+  }
 
-  :trial(new_trim) = propose(show, retest, trim, tolerance).rounded(step) else return none
-  new_trim
+  if advice.outcome is :trimmed { rounded(old_trim, step) } else { none }
 }
 
 // A module that failed with `outcome` keeps its old trim, which was rounded for this finding. If it
@@ -393,18 +433,19 @@ fn revise(
   step: Step,
 ) -> Advice {
   trim = trim_to_retest(advice, step) else return advice
-  match advice.outcome {
-    :within_tolerance =>
-      conclude(show, trim, retest, propose(show, retest, trim, tolerance).rounded(step), fallback)
-    :trimmed if retest.passes() => Advice {
-      trim,
-      errors: errors_of(show, retest),
-      outcome: :trimmed,
-    }
-    :trimmed => keep_rounded(show, rounded(old_trim, step), fallback, outcome_of_trial(retest))
-    :unchecked | :too_far_apart | :too_large | :still_flagged(_) =>
-      keep_rounded(show, trim, retest, advice.outcome)
+  if propose_again(show, old_trim, advice, retest, tolerance, step) is some(proposal) {
+    concluded = conclude(show, trim, retest, proposal, fallback)
+    is_unhelped =
+      concluded.outcome is :too_far_apart and advice.outcome is :too_large | :still_flagged(_)
+    return if is_unhelped { Advice { ..concluded, outcome: advice.outcome } } else { concluded }
   }
+
+  if advice.outcome is not :trimmed { return keep_rounded(show, trim, retest, advice.outcome) }
+  if retest.passes() {
+    return Advice { trim, errors: errors_of(show, retest), outcome: :trimmed }
+  }
+
+  keep_rounded(show, rounded(old_trim, step), fallback, outcome_of_trial(retest))
 }
 
 // Gives the same advice with its trims rounded. A rounded trim can pass or fail where the exact one
@@ -439,7 +480,8 @@ pub fn advise_in_steps(
   }
 
   // Advice that needs no rounding stays as it is. Any other has its errors measured again, and
-  // keeps its result unless the rounded trim had a fault or the opposite verdict.
+  // keeps its result unless the rounded trim had a fault, the opposite verdict, or errors so far
+  // apart that 0 was tried, and passed or couldn't be checked.
   claim if succeeds {
     any advise(_, _, _, _) returned exact {
       every module, one in result {
@@ -455,6 +497,8 @@ pub fn advise_in_steps(
               is_measured(retest, show, broadcast, module, trim, tolerance)
                 and (retest.fault is not none
                   or retest.passes() != (exact[module].outcome is :within_tolerance | :trimmed)
+                  or (is_proposed(:removal, show, retest, trim, tolerance)
+                    and (one.outcome is :unchecked or (one.outcome is :trimmed and one.trim == 0)))
                   or (one.trim == trim and one.outcome == exact[module].outcome))
             }
         }

@@ -60,6 +60,24 @@ test "errors may be up to twice the tolerance apart" {
   expect proposal_for([2_000_000, 3_000_000]) == :settled(:too_far_apart)
 }
 
+test "errors that are too far apart are tried without their trim, if there is one" {
+  expect proposal_for([22, 1, 2], each(0.001, -0.001, 1000)) == :removal
+}
+
+test "a trial of 0 is like any other, except that a flagged cue leaves the errors too far apart" {
+  first = finding_with([2, -23])
+  expect conclude(show_of(4), 0.025, first, :removal, finding_with([2, 2]))
+    == Advice { trim: 0, errors: Errors { earliest: 2, latest: 2 }, outcome: :trimmed }
+
+  (trial, outcome) = each(
+    (finding_with([2, 11]), Outcome.too_far_apart),
+    (finding_with([11, none]), Outcome.unchecked),
+    (finding_with([2, 11], fault: :timed_out), Outcome.unchecked),
+  )
+  expect conclude(show_of(4), 0.025, first, :removal, trial)
+    == Advice { trim: 0.025, errors: Errors { earliest: -23, latest: 2 }, outcome }
+}
+
 test "the midpoint is rounded toward zero before it's added to the old trim" {
   expect proposal_for([14, 15], -1) == :trial(-0.986)
   expect proposal_for([-14, -15], 1) == :trial(0.986)
