@@ -1185,6 +1185,27 @@ test "rounding doesn't change the result of a module whose advised trim still pa
   })
 }
 
+test "a module that passes without a step, but not with it, is told so" with scenarios {
+  script = "cue,module,time_s\n1,a,5\n2,b,6\n3,c,7\n4,d,0\n5,e,0\n6,e,8\n"
+  field = "module,delay_ms,trim_ms\na,12,12\nb,37,\nc,24,\nd,15,\ne,6,14\n"
+  with_files(script, field, () => {
+    expect run_command("trim script field --step 25ms") == CommandResult {
+      exit_code: 1,
+      stdout: """
+        MODULE  TRIM (ms)  EARLIEST (ms)  LATEST (ms)  RESULT
+        a           0.000        +12.000      +12.000  fails once its trim is rounded
+        b           0.000        +37.000      +37.000  fails once its trim is rounded
+        c         +25.000         -1.000       -1.000  trimmed
+        d           0.000        +15.000      +15.000  cue 4 is flagged even when trimmed
+        e           0.000         +6.000       +6.000  trimmed
+
+        FAIL with these trims: 2 trimmed. 2 of 5 modules passed.
+
+        """,
+    }
+  })
+}
+
 test "a new trim that fails once it's rounded isn't given" with scenarios {
   script = "cue,module,time_s\n1,a,5\n2,b,6\n"
   field = "module,delay_ms,trim_ms\na,17.5,\nb,17.5,4.2\n"
