@@ -1491,6 +1491,26 @@ test "a good module is never given up on for its old trim" (modules: [(Delay, St
   })
 }
 
+// Each of these passes without a step. Rounding can leave it late, early, with errors too far apart
+// or needing too large a trim.
+test "a good module is never blamed for a step" (modules: [(Micros, Delay, Bool); 3], step: Step)
+    with scenarios {
+  var script = "cue,module,time_s\n", field = "module,delay_ms,trim_ms\n"
+  for n, (trim, late, is_set) in modules {
+    script += "1,m{n},{Seconds.units(trim)}\n2,m{n},2\n"
+    delay = Millis.units(if is_set { trim + late } else { trim })
+    field += "m{n},{delay},{Millis.units(if is_set { trim } else { 0 })}\n"
+  }
+
+  with_files(script, field, () => {
+    expect run_command("trim script field").exit_code == 0
+    for row in run_command("trim script field --step {step}us").stdout.lines()[1..4] {
+      result = row.words().list()[4..].join(" ")
+      expect is_pass(result) or result == "fails once its trim is rounded"
+    }
+  })
+}
+
 fn nearest_multiple(trim: Int, step: Int) -> Int {
   below = trim.floor_div(step) * step
   [below, below + step]
@@ -1554,6 +1574,13 @@ fn compare_steps(
     }
   }
 
+  // Whichever way it came to fail, a module that's good without the step isn't blamed.
+  for module, edit result in results {
+    if is_pass(exact[module]) and not is_pass(result) and result != "can't be checked" {
+      result = "fails once its trim is rounded"
+    }
+  }
+
   run = run_command("{command} --step {step}us --out out")
   expect read_file("out") == field_with(modules, trims)
   expect_verdict(run, results)
@@ -1589,7 +1616,7 @@ test "a step changes a result only where it changes the verdict" with scenarios 
   }
 
   // Rounding makes some of these modules fail. The next test has some that it makes pass.
-  for change in ["trimmed to cue", "within to cue", "within to trimmed"] {
+  for change in ["trimmed to fails", "within to fails", "within to trimmed"] {
     expect changes.has(change)
   }
 }
