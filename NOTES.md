@@ -1,9 +1,6 @@
 # Notes
 
 ## Open questions
-- `--step` was asked to leave the results, the last line and the exit code as they are. But rounding
-  a trim can make its module fail, or pass, and then that clashes with rule 12. For just those
-  modules rule 12 is kept, and the result changes as README.md says. Is that what the owner wants?
 - With `--step`, 0 can't always be tried within four dry runs. A module whose new trim fails once it's
   rounded needs the fourth for its old trim, rounded, unless both round to the same. So it doesn't try
   0, even if either run leaves its errors too far apart. One such has no delay, a trim of 19 ms, cues at

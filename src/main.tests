@@ -1214,8 +1214,8 @@ test "a new trim that fails once it's rounded isn't given" with scenarios {
       exit_code: 1,
       stdout: """
         MODULE  TRIM (ms)  EARLIEST (ms)  LATEST (ms)  RESULT
-        a           0.000        +17.500      +17.500  cue 1 is flagged even when trimmed
-        b          +5.000        +12.500      +12.500  cue 2 is flagged even when trimmed
+        a           0.000        +17.500      +17.500  fails once its trim is rounded
+        b          +5.000        +12.500      +12.500  fails once its trim is rounded
 
         FAIL with these trims: 0 trimmed. 0 of 2 modules passed.
 
@@ -1236,8 +1236,8 @@ test "a module that fails once its old trim is rounded is trimmed, if it can be"
       stdout: """
         MODULE  TRIM (ms)  EARLIEST (ms)  LATEST (ms)  RESULT
         a          +7.000         -1.500       -1.500  trimmed
-        b           0.000         +3.500       +3.500  cue 2 is flagged even when trimmed
-        c        +994.000         +7.000       +7.000  needs too large a trim
+        b           0.000         +3.500       +3.500  fails once its trim is rounded
+        c        +994.000         +7.000       +7.000  fails once its trim is rounded
 
         FAIL with these trims: 1 trimmed. 1 of 3 modules passed.
 

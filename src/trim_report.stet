@@ -22,6 +22,7 @@ fn outcome_text(show: Show, outcome: Outcome) -> Text {
     :too_far_apart => "errors too far apart"
     :too_large => "needs too large a trim"
     :still_flagged(cue) => "cue {show.cues[cue].name} is flagged even when trimmed"
+    :fails_rounded => "fails once its trim is rounded"
     :trimmed => "trimmed"
   }
 }

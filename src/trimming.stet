@@ -18,6 +18,7 @@ pub type Outcome =
   | too_far_apart
   | too_large
   | still_flagged(cue: Size)
+  | fails_rounded  // It passes without a step.
   | trimmed
 
 // What the crew is told about one module. `errors` were measured with `trim`.
@@ -100,7 +101,7 @@ spec fn is_outcome_of(outcome: Outcome, trial: Finding) -> Bool {
         judgment.cue >= cue or judgment.verdict is :within(_)
       }
     :trimmed => trial.passes()
-    :within_tolerance | :too_far_apart | :too_large => false
+    :within_tolerance | :too_far_apart | :too_large | :fails_rounded => false
   }
 }
 
@@ -434,10 +435,7 @@ fn revise(
 ) -> Advice {
   trim = trim_to_retest(advice, step) else return advice
   if propose_again(show, old_trim, advice, retest, tolerance, step) is some(proposal) {
-    concluded = conclude(show, trim, retest, proposal, fallback)
-    is_unhelped =
-      concluded.outcome is :too_far_apart and advice.outcome is :too_large | :still_flagged(_)
-    return if is_unhelped { Advice { ..concluded, outcome: advice.outcome } } else { concluded }
+    return conclude(show, trim, retest, proposal, fallback)
   }
 
   if advice.outcome is not :trimmed { return keep_rounded(show, trim, retest, advice.outcome) }
@@ -446,6 +444,14 @@ fn revise(
   }
 
   keep_rounded(show, rounded(old_trim, step), fallback, outcome_of_trial(retest))
+}
+
+// If a module fails with a step, the reason is the one that it had without, or else the step
+// itself.
+table outcome_with_step(exact: Outcome, revised: Outcome) -> Outcome {
+  _                             | :within_tolerance or :trimmed or :unchecked => revised
+  :within_tolerance or :trimmed | _ => :fails_rounded
+  _                             | _ => exact
 }
 
 // Gives the same advice with its trims rounded. A rounded trim can pass or fail where the exact one
@@ -476,6 +482,17 @@ pub fn advise_in_steps(
   claim if succeeds {
     every module, one in result {
       one.outcome is :trimmed or one.trim == rounded(show.modules[module].hardware.trim(), step)
+    }
+  }
+
+  // The step is blamed for just those modules that it made fail, and that can be checked.
+  claim if succeeds {
+    any advise(_, _, _, _) returned exact {
+      every module, one in result {
+        (one.outcome is :fails_rounded)
+          == (exact[module].outcome is :within_tolerance | :trimmed
+            and one.outcome is not :within_tolerance | :trimmed | :unchecked)
+      }
     }
   }
 
@@ -516,6 +533,7 @@ pub fn advise_in_steps(
   fallbacks = run_with(show, broadcast, jobs, tolerance, fallback_trims)
   List.filled_by(exact.size, module => {
     old_trim = show.modules[module].hardware.trim()
-    revise(show, old_trim, exact[module], retests[module], fallbacks[module], tolerance, step)
+    one = revise(show, old_trim, exact[module], retests[module], fallbacks[module], tolerance, step)
+    Advice { ..one, outcome: outcome_with_step(exact[module].outcome, one.outcome) }
   })
 }
