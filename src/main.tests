@@ -891,6 +891,15 @@ test "a module that goes wrong in its trial isn't trimmed, and the others still 
   })
 }
 
+test "trim names a module's fault, and says no more of one that's deaf" with scenarios {
+  with_files("{one_cue}2,south,1.5\n", "module,loss_percent\nnorth,0\nsouth,100\n", () => {
+    Exec.spawn.answer_next(:failed(:too_many))
+    rows = run_command("trim script field").stdout.lines()
+    expect rows[1].ends_with("-  can't be checked, couldn't be started (too many files are open)")
+    expect rows[2].ends_with("-  can't be checked")
+  })
+}
+
 test "a cue's name can't add a line to the table of trims" with scenarios {
   with_files("cue,module,time_s\n\"1\nPASS\",north,0\n", "module,delay_ms\nnorth,14\n", () => {
     expect run_command("trim script field").stdout
