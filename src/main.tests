@@ -1316,6 +1316,59 @@ test "a module that goes wrong with any of its trims can't be checked" with scen
   })
 }
 
+// What a module's process does. One that's silent can't be checked, but has no fault.
+type Conduct = works | is_silent | crashes
+
+// Each module's delay, and the trims that it may be run with, from its old one on. The first fails
+// once its new trim is rounded, the second once its old one is, and the others go on to try 0.
+const routes: List<(Text, List<Text>)> = [
+  ("17.500", ["4.200", "17.500", "15.000", "5.000"]),
+  ("4.400", ["2.500", "0.000", "5.000"]),
+  ("1.000", ["42.000", "0.000", "40.000"]),
+  ("1.001", ["2.600", "5.000", "0.000"]),
+]
+
+// Each crash has its own exit code, which tells whose it was and in which dry run.
+test "a result names its own module's first fault, in whichever dry run, and no other" (
+  conducts: [[Conduct; 4]; 4],
+  has_step: Bool,
+) with scenarios {
+  script = "cue,module,time_s\n1,m0,1\n2,m1,1\n3,m2,0\n4,m2,1\n5,m3,0\n6,m3,1\n"
+  var field = "module,delay_ms,trim_ms\n"
+  for module, (delay, trims) in routes { field += "m{module},{delay},{trims[0]}\n" }
+
+  with_files(script, field, () => {
+    var crashes = List<(Int, List<Text>, Int)>()
+    for module, (delay, trims) in routes {
+      for n, trim in trims {
+        if conducts[module][n] is :works { continue }
+        code = if conducts[module][n] is :crashes { 10 * module + n + 1 } else { 0 }
+        arguments: List<Text> = ["--delay-ms={delay}", "--trim-ms={trim}"]
+        Exec.register("/proc/self/exe", Script { code }, arguments)
+        if code != 0 { crashes.push((module, arguments, code)) }
+      }
+    }
+
+    run = run_command(
+      "trim script field --tolerance 2ms{if has_step { " --step 5ms" } else { "" }}"
+    )
+    var first_codes = Map<Int, Int>()
+    for call in Exec.calls {
+      for (module, arguments, code) in crashes {
+        if arguments.all(one => call.has(one)) { _ = first_codes.get_or_insert(module, code) }
+      }
+    }
+
+    for module, row in run.stdout.lines()[1..5] {
+      if first_codes.get(module) is some(code) {
+        expect row.ends_with("  can't be checked, exited with code {code}")
+      } else {
+        expect not row.contains(",")
+      }
+    }
+  })
+}
+
 test "only a module whose trim was changed by rounding is run again" with scenarios {
   field = "module,delay_ms,trim_ms\nnorth,14,\nsouth,0,2\neast,0,2.2\n"
   with_files(one_cue, field, () => {
