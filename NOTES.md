@@ -29,6 +29,7 @@
 15. With `--step`, every trim that's printed or written is a multiple of the step, and at most
     1000 ms either way.
 16. A show is never passed with a cue's row swallowed by another row's cell.
+17. Each result that names a fault names that module's own.
 
 ## Other rules
 - A pulse is usable if it's one of the show's, and was sent later than the module's last usable

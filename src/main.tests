@@ -869,10 +869,10 @@ test "only a module that has a new trim is run again, once, and with the whole s
 test "a module that goes wrong in its trial isn't trimmed, and the others still are"
     with scenarios {
   on_time = "{pulses}fire 0 1500000\n"
-  trial = each(
-    Script { runnable: false },
-    Script { steps: [:stdout(on_time)], code: 101 },
-    Script { steps: [:stdout(on_time), :sleep(30s)] },
+  (trial, fault) = each(
+    (Script { runnable: false }, "couldn't be started (not a program)"),
+    (Script { steps: [:stdout(on_time)], code: 101 }, "exited with code 101"),
+    (Script { steps: [:stdout(on_time), :sleep(30s)] }, "timed out"),
   )
 
   with_files("{one_cue}2,south,1.5\n", "module,delay_ms\nnorth,14\nsouth,20\n", () => {
@@ -881,7 +881,7 @@ test "a module that goes wrong in its trial isn't trimmed, and the others still 
       exit_code: 1,
       stdout: """
         MODULE  TRIM (ms)  EARLIEST (ms)  LATEST (ms)  RESULT
-        north       0.000        +14.000      +14.000  can't be checked
+        north       0.000        +14.000      +14.000  can't be checked, {fault}
         south     +20.000          0.000        0.000  trimmed
 
         FAIL with these trims: 1 trimmed. 1 of 2 modules passed.
@@ -1312,7 +1312,8 @@ test "a module that goes wrong with any of its trims can't be checked" with scen
     Exec.register("/proc/self/exe", Script { code: 101 }, ["--trim-ms={bad_trim}"])
     run = run_command("trim script field --step 1ms")
     expect run.exit_code == 1
-    expect run.stdout.lines()[1].words().list().join(" ") == "north {row} can't be checked"
+    expect run.stdout.lines()[1].words().list().join(" ")
+      == "north {row} can't be checked, exited with code 101"
   })
 }
 

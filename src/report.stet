@@ -47,7 +47,7 @@ spec fn is_other_problem(text: Str) -> Bool {
   text.size >= 2 and (text[0] != 'c' or text[1] != 'l')
 }
 
-fn fault_text(fault: Fault) -> Text {
+pub fn fault_text(fault: Fault) -> Text {
   claim is_other_problem(result)
 
   match fault {

@@ -1,5 +1,5 @@
 // Words the advice on trims for the crew.
-import ./report { Row, shows, signed, table_text }
+import ./report { Row, fault_text, shows, signed, table_text }
 import ./show { Show }
 import ./trimming { Advice, Outcome }
 import ./units { Millis }
@@ -18,7 +18,8 @@ fn outcome_text(show: Show, outcome: Outcome) -> Text {
 
   match outcome {
     :within_tolerance => "within tolerance"
-    :unchecked => "can't be checked"
+    :unchecked(none) => "can't be checked"
+    :unchecked(some(fault)) => "can't be checked, {fault_text(fault)}"
     :too_far_apart => "errors too far apart"
     :too_large => "needs too large a trim"
     :still_flagged(cue) => "cue {show.cues[cue].name} is flagged even when trimmed"

@@ -1,4 +1,5 @@
 // Finds the trim that would centre each module's errors, and keeps it only if it passes a dry run.
+import ./answers { Fault }
 import ./broadcast { Broadcast }
 import ./judge { Finding, Judgment, Tolerance, is_good }
 import ./rehearsal { Jobs }
@@ -14,12 +15,16 @@ pub data Errors { earliest: Error, latest: Error }
 
 pub type Outcome =
   | within_tolerance
-  | unchecked
+  | unchecked(Fault?)  // It has the module's first fault in any of the dry runs.
   | too_far_apart
   | too_large
   | still_flagged(cue: Size)
   | fails_rounded  // It passes without a step.
   | trimmed
+
+fn Outcome.fault(self) -> Fault? {
+  if self is :unchecked(fault) { fault } else { none }
+}
 
 // What the crew is told about one module. `errors` were measured with `trim`.
 pub data Advice { trim: Trim, errors: Errors?, outcome: Outcome }
@@ -76,7 +81,7 @@ spec fn is_proposed(
   tolerance: Tolerance,
 ) -> Bool {
   if finding.passes() { return proposal is :settled(:within_tolerance) }
-  if cant_be_checked(finding) { return proposal is :settled(:unchecked) }
+  if cant_be_checked(finding) { return proposal == :settled(:unchecked(finding.fault)) }
   any errors: Errors {
     are_errors_of(errors, show, finding)
       and if errors.latest - errors.earliest > 2 * tolerance {
@@ -92,7 +97,7 @@ spec fn is_proposed(
 // The last three rules.
 spec fn is_outcome_of(outcome: Outcome, trial: Finding) -> Bool {
   match outcome {
-    :unchecked => cant_be_checked(trial)
+    :unchecked(fault) => cant_be_checked(trial) and fault == trial.fault
     :still_flagged(cue) => not cant_be_checked(trial)
       and (any judgment in trial.judgments {
         judgment.cue == cue and judgment.verdict is :flagged(_)
@@ -126,7 +131,7 @@ spec fn is_concluded(
     :removal => if trial.passes() {
       advice.outcome is :trimmed and advice.trim == 0 and are_errors_of(advice.errors, show, trial)
     } else if cant_be_checked(trial) {
-      advice.outcome is :unchecked and keeps_old
+      advice.outcome == :unchecked(trial.fault) and keeps_old
     } else {
       advice.outcome is :too_far_apart and keeps_old
     }
@@ -160,7 +165,7 @@ fn propose(show: Show, finding: Finding, trim: Trim, tolerance: Tolerance) -> Pr
   claim is_proposed(result, show, finding, trim, tolerance)
 
   if finding.passes() { return :settled(:within_tolerance) }
-  if not is_checked(finding) { return :settled(:unchecked) }
+  if not is_checked(finding) { return :settled(:unchecked(finding.fault)) }
 
   errors = errors_of(show, finding) else panic("a flagged cue has a corrected time")
   if errors.latest - errors.earliest > 2 * i128(tolerance) {
@@ -174,7 +179,7 @@ fn propose(show: Show, finding: Finding, trim: Trim, tolerance: Tolerance) -> Pr
 fn outcome_of_trial(trial: Finding) -> Outcome {
   claim if trial.is_in_order() { is_outcome_of(result, trial) }
 
-  if not is_checked(trial) { return :unchecked }
+  if not is_checked(trial) { return :unchecked(trial.fault) }
 
   flagged = trial.judgments.first_where(judgment => judgment.verdict is :flagged(_))
   if flagged is some(judgment) { :still_flagged(judgment.cue) } else { :trimmed }
@@ -416,8 +421,8 @@ fn fallback_trim(
 // now passes it has to be counted, since `check` would pass it.
 fn keep_rounded(show: Show, trim: Trim, finding: Finding, outcome: Outcome) -> Advice {
   errors = errors_of(show, finding)
-  if outcome is :unchecked or finding.fault is not none {
-    Advice { trim, errors, outcome: :unchecked }
+  if outcome is :unchecked(_) or finding.fault is not none {
+    Advice { trim, errors, outcome: :unchecked(outcome.fault() else finding.fault) }
   } else {
     Advice { trim, errors, outcome: if finding.passes() { :within_tolerance } else { outcome } }
   }
@@ -449,7 +454,7 @@ fn revise(
 // If a module fails with a step, the reason is the one that it had without, or else the step
 // itself.
 table outcome_with_step(exact: Outcome, revised: Outcome) -> Outcome {
-  _                             | :within_tolerance or :trimmed or :unchecked => revised
+  _                             | :within_tolerance or :trimmed or :unchecked(_) => revised
   :within_tolerance or :trimmed | _ => :fails_rounded
   _                             | _ => exact
 }
@@ -491,7 +496,7 @@ pub fn advise_in_steps(
       every module, one in result {
         (one.outcome is :fails_rounded)
           == (exact[module].outcome is :within_tolerance | :trimmed
-            and one.outcome is not :within_tolerance | :trimmed | :unchecked)
+            and one.outcome is not :within_tolerance | :trimmed | :unchecked(_))
       }
     }
   }
@@ -515,7 +520,8 @@ pub fn advise_in_steps(
                 and (retest.fault is not none
                   or retest.passes() != (exact[module].outcome is :within_tolerance | :trimmed)
                   or (is_proposed(:removal, show, retest, trim, tolerance)
-                    and (one.outcome is :unchecked or (one.outcome is :trimmed and one.trim == 0)))
+                    and (one.outcome is :unchecked(_)
+                      or (one.outcome is :trimmed and one.trim == 0)))
                   or (one.trim == trim and one.outcome == exact[module].outcome))
             }
         }

@@ -1,4 +1,4 @@
-import ./answers { Answers, Fault }
+import ./answers { Answers }
 import ./drift { Pulse }
 import ./show { Cue, Module }
 
@@ -51,7 +51,7 @@ test "nothing is tried on a module that can't be checked, however far apart its 
     finding_with([14, 90, none]),
     finding_with([14, 14, 14, 0]),
   )
-  expect propose(show_of(4), finding, 0, 10) == :settled(:unchecked)
+  expect propose(show_of(4), finding, 0, 10) == :settled(:unchecked(finding.fault))
 }
 
 test "errors may be up to twice the tolerance apart" {
@@ -71,8 +71,8 @@ test "a trial of 0 is like any other, except that a flagged cue leaves the error
 
   (trial, outcome) = each(
     (finding_with([2, 11]), Outcome.too_far_apart),
-    (finding_with([11, none]), Outcome.unchecked),
-    (finding_with([2, 11], fault: :timed_out), Outcome.unchecked),
+    (finding_with([11, none]), Outcome.unchecked(none)),
+    (finding_with([2, 11], fault: :timed_out), Outcome.unchecked(:timed_out)),
   )
   expect conclude(show_of(4), 0.025, first, :removal, trial)
     == Advice { trim: 0.025, errors: Errors { earliest: -23, latest: 2 }, outcome }
@@ -98,9 +98,9 @@ test "a module gets its new trim, and the errors measured with it, only if it pa
   (trial, outcome) = each(
     (finding_with([0, 11, 90]), Outcome.still_flagged(1)),
     (finding_with([11, 11]), Outcome.still_flagged(0)),
-    (finding_with([11, none]), Outcome.unchecked),
-    (finding_with([0, 0], fault: :timed_out), Outcome.unchecked),
-    (finding_with([0, 0], pulses: 1), Outcome.unchecked),
+    (finding_with([11, none]), Outcome.unchecked(none)),
+    (finding_with([0, 0], fault: :timed_out), Outcome.unchecked(:timed_out)),
+    (finding_with([0, 0], pulses: 1), Outcome.unchecked(none)),
   )
   expect conclude(show_of(4), 2, first, :trial(2.015), trial)
     == Advice { trim: 2, errors: Errors { earliest: 14, latest: 16 }, outcome }
