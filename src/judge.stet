@@ -185,6 +185,7 @@ pub fn judge(show: Show, answers: [Answers], tolerance: Tolerance) -> List<Findi
   claim every module, finding in result {
     finding.passes() == is_good(show, module, answers[module], tolerance)
       and (finding.estimate is not none) == answers[module].fit.can_estimate()
+      and finding.fault == answers[module].fault
       and finding.is_in_order()
   }
 

@@ -44,6 +44,7 @@ pub fn TrimReport.new(show: Show, advice: [Advice]) -> TrimReport {
   claim every module, row in result.rows {
     row is [name, _, _, _, outcome]
       and name == show.modules[module].name
+      and outcome == outcome_text(show, advice[module].outcome)
       and (outcome == "within tolerance") == (advice[module].outcome is :within_tolerance)
       and (outcome == "trimmed") == (advice[module].outcome is :trimmed)
   }

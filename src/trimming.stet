@@ -138,6 +138,20 @@ spec fn is_concluded(
   }
 }
 
+// Whether the rules call for this proposal, and then for this advice.
+spec fn follows(
+  advice: Advice,
+  show: Show,
+  old_trim: Trim,
+  first: Finding,
+  proposal: Proposal,
+  trial: Finding,
+  tolerance: Tolerance,
+) -> Bool {
+  is_proposed(proposal, show, first, old_trim, tolerance)
+    and is_concluded(advice, show, old_trim, first, proposal, trial)
+}
+
 fn errors_of(show: Show, finding: Finding) -> Errors? {
   claim are_errors_of(result, show, finding)
 
@@ -229,6 +243,13 @@ spec fn has_passed(
   }
 }
 
+// Whether the module itself had this fault, in some dry run.
+spec fn has_had(module: Size, fault: Fault) -> Bool {
+  any rehearsal.rehearse(_, _, _, _) returned answers {
+    answers.get(module) is some(said) and said.fault == fault
+  }
+}
+
 // Runs the show, and then runs it again on the modules that have a new trim to try.
 pub fn advise(show: Show, broadcast: Broadcast, jobs: Jobs, tolerance: Tolerance) -> List<Advice> {
   claim if succeeds { result.size == show.modules.size }
@@ -240,6 +261,13 @@ pub fn advise(show: Show, broadcast: Broadcast, jobs: Jobs, tolerance: Tolerance
       if one.outcome is :within_tolerance | :trimmed {
         has_passed(show, broadcast, module, one.trim, tolerance)
       }
+    }
+  }
+
+  // No module is given another's fault.
+  claim if succeeds {
+    every module, one in result {
+      if one.outcome is :unchecked(some(fault)) { has_had(module, fault) }
     }
   }
 
@@ -258,11 +286,12 @@ pub fn advise(show: Show, broadcast: Broadcast, jobs: Jobs, tolerance: Tolerance
           old_trim = show.modules[module].hardware.trim()
           finding = judge.judge(show, first, tolerance)[module]
           trial = judge.judge(show, second, tolerance)[module]
-          tried: Trim? = if left_out.has(module) { none } else { retrimmed[module].hardware.trim() }
-          any proposal: Proposal {
-            is_proposed(proposal, show, finding, old_trim, tolerance)
-              and proposal.trim() == tried
-              and is_concluded(one, show, old_trim, finding, proposal, trial)
+          tried = retrimmed[module].hardware.trim()
+          if left_out.has(module) {
+            follows(one, show, old_trim, finding, :settled(one.outcome), trial, tolerance)
+          } else {
+            follows(one, show, old_trim, finding, :trial(tried), trial, tolerance)
+              or (tried == 0 and follows(one, show, old_trim, finding, :removal, trial, tolerance))
           }
         }
       }
@@ -342,6 +371,12 @@ fn run_with(
   require trims.size == show.modules.size
   claim rehearsal.rehearse.calls.size == 1
   claim if succeeds { result.size == trims.size }
+  claim if succeeds {
+    every module, finding in result {
+      if finding.fault is some(fault) { has_had(module, fault) }
+    }
+  }
+
   claim if succeeds {
     every module, finding in result {
       finding.is_in_order()
@@ -438,6 +473,10 @@ fn revise(
   tolerance: Tolerance,
   step: Step,
 ) -> Advice {
+  claim if result.outcome is :unchecked(some(fault)) {
+    advice.outcome.fault() == fault or retest.fault == fault or fallback.fault == fault
+  }
+
   trim = trim_to_retest(advice, step) else return advice
   if propose_again(show, old_trim, advice, retest, tolerance, step) is some(proposal) {
     return conclude(show, trim, retest, proposal, fallback)
@@ -480,6 +519,13 @@ pub fn advise_in_steps(
       if one.outcome is :within_tolerance | :trimmed {
         has_passed(show, broadcast, module, one.trim, tolerance)
       }
+    }
+  }
+
+  // No module is given another's fault.
+  claim if succeeds {
+    every module, one in result {
+      if one.outcome is :unchecked(some(fault)) { has_had(module, fault) }
     }
   }
 
