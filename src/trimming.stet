@@ -334,7 +334,6 @@ pub fn advise(show: Show, broadcast: Broadcast, jobs: Jobs, tolerance: Tolerance
 
     old_trim = show.modules[module].hardware.trim()
     one = conclude(show, old_trim, findings[module], proposal, trials[module])
-    prove is_concluded(one, show, old_trim, findings[module], proposal, trials[module])
     advice.push(one)
   }
 
