@@ -111,3 +111,6 @@ With 64, 33 say `can't be checked`, just as a deaf module does, and nothing is p
 error. `check` says `couldn't be started (too many files are open)`. A Ctrl-Z that outlasts `--timeout`
 gives the same bare row, and then a later `check` can't show the cause. FAIL is the safe answer, but
 should `trim` name the fault?
+
+### Since then
+The owner has decided 2 and 4 to 7, and README.md has the rules. 1 and 3 are still open.
