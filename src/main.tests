@@ -612,6 +612,7 @@ test "a script whose ditto marks join two rows is refused, and nothing is run or
   (script, line) = each(
     ("cue,module,time_s,effect\n1,a,5,red peony\n2,a,6,\"\n3,b,7,\"\n", 3),
     ("cue,module,effect,time_s\r\n1,a,red peony,5\r\n2,a,willow,6\r\n3,a,\",7\r\n4,b,\",8\r\n", 4),
+    ("cue,module,time_s,\"\n1,a,5,\"\n2,a,6,comet\n", 1),
   )
   with_files(script, "module,delay_ms\na,2\nb,500\n", () => {
     expect run_command(each("check script field", "trim script field --out out")) == CommandResult {
@@ -651,6 +652,39 @@ test "a script's cell may have a line break, a comma or a quote" with scenarios 
   })
 }
 
+test "a script may have a byte-order mark, capitals, spaces and blank lines" with scenarios {
+  script = "\u{feff}Cue, Module ,TIME_S\r\n1, south ,2.5\r\n\r\n1,north,1.5\r\n2,south,0.5"
+  field = "module,offset_ms,delay_ms\nnorth,-40,2.5\nspare,7,500\nsouth,0,2.501\n"
+  with_files(script, field, () => {
+    expect run_command("check script field --tolerance 2500us --jobs 1") == CommandResult {
+      exit_code: 1,
+      stdout: """
+        MODULE  PULSES  OFFSET (ms)  DRIFT (ppm)  CUES  RESULT
+        north      4/4      -40.000          0.0     1  within tolerance
+        spare      4/4       +7.000          0.0     0  within tolerance
+        south      4/4        0.000          0.0     2  2 flagged
+
+        Flagged:
+        MODULE  CUE  SCRIPTED (s)  CORRECTED (s)  ERROR (ms)
+        south   1        2.500000       2.502501      +2.501
+        south   2        0.500000       0.502501      +2.501
+
+        FAIL: 1 cue within 2.5 ms, 2 flagged, 0 not checked. 2 of 3 modules passed.
+
+        """,
+    }
+  })
+}
+
+test "a field with a misspelled column isn't trimmed" with scenarios {
+  with_files("cue,module,time_s\n1,a,5\n", "module,drift_pmm\na,40\n", () => {
+    expect run_command("trim script field") == CommandResult {
+      exit_code: 2,
+      stderr: "dryrun: field: there's no such column as \"drift_pmm\"\n",
+    }
+  })
+}
+
 test "a module answers on standard output" with scenarios {
   with_files("", "", () => {
     input = "arm 0\ncue 0 0 500000\nsync 0\nsync 1000000\ndisarm\n"
@@ -683,6 +717,7 @@ test "a module refuses input that's damaged, out of order or cut short" with sce
   (input, message) = each(
     ("arm\n", "a line isn't a message"),
     ("cue 0 0 5\n", "a message came while the module wasn't armed"),
+    ("cue 0 0 500000\narm 0\nsync 0\ndisarm\n", "a message came while the module wasn't armed"),
     ("arm 0\ncue 0 0 5", "the input ended before `disarm`"),
   )
   with_files("", "", () => {
@@ -1294,6 +1329,81 @@ test "0 is tried for errors that are too far apart once the old trim is rounded"
         c         +25.000        -10.000      +15.000  cue 5 is flagged even when trimmed
 
         FAIL with these trims: 2 trimmed. 2 of 3 modules passed.
+
+        """,
+    }
+  })
+}
+
+// Without a step, each has a cue that's flagged even when trimmed.
+test "a module whose new trim failed still tries 0, if rounding spreads its errors too far"
+    with scenarios {
+  script = "cue,module,time_s\n1,a,0.005\n2,a,60.015\n3,b,0\n4,b,7\n"
+  field = "module,drift_ppm,delay_ms,trim_ms\na,-200,2,31\nb,0,15,13\n"
+  with_files(script, field, () => {
+    expect run_command("trim script field --sync-every 60s --step 20ms") == CommandResult {
+      exit_code: 1,
+      stdout: """
+        MODULE  TRIM (ms)  EARLIEST (ms)  LATEST (ms)  RESULT
+        a           0.000         +2.001       +2.003  trimmed
+        b         +20.000         -5.000      +15.000  cue 3 is flagged even when trimmed
+
+        FAIL with these trims: 1 trimmed. 1 of 2 modules passed.
+
+        """,
+    }
+  })
+}
+
+// Each module is named for its result without a step.
+test "whatever a module fails with, it's within tolerance if its old trim passes once it's rounded"
+    with scenarios {
+  script = """
+    cue,module,time_s
+    1,large,5
+    2,apart,0.01
+    3,apart,6
+    4,flagged,0
+    5,flagged,60.02
+    6,flagged,10
+    """
+  field = "module,drift_ppm,delay_ms,trim_ms\nlarge,0,1005,994\napart,0,16,34\nflagged,200,10,-7\n"
+  with_files(script, field, () => {
+    expect run_command("trim script field --sync-every 60s --step 25ms") == CommandResult {
+      stdout: """
+        MODULE   TRIM (ms)  EARLIEST (ms)  LATEST (ms)  RESULT
+        large    +1000.000         +5.000       +5.000  within tolerance
+        apart      +25.000         -9.000       +6.000  within tolerance
+        flagged      0.000         +7.998       +9.998  within tolerance
+
+        PASS with these trims: 0 trimmed. 3 of 3 modules passed.
+
+        """,
+    }
+  })
+}
+
+test "where no dry run is left to try 0, trimming the written field again gets there"
+    with scenarios {
+  with_files("cue,module,time_s\n1,a,0\n2,a,5\n", "module,delay_ms,trim_ms\na,0,19\n", () => {
+    expect run_command("trim script field --step 12ms --out out") == CommandResult {
+      exit_code: 1,
+      stdout: """
+        MODULE  TRIM (ms)  EARLIEST (ms)  LATEST (ms)  RESULT
+        a         +24.000        -24.000        0.000  fails once its trim is rounded
+
+        FAIL with these trims: 0 trimmed. 0 of 1 module passed.
+
+        """,
+    }
+
+    expect read_file("out") == "module,delay_ms,trim_ms\na,0,24.000\n"
+    expect run_command("trim script out --step 12ms") == CommandResult {
+      stdout: """
+        MODULE  TRIM (ms)  EARLIEST (ms)  LATEST (ms)  RESULT
+        a           0.000          0.000        0.000  trimmed
+
+        PASS with these trims: 1 trimmed. 1 of 1 module passed.
 
         """,
     }
