@@ -143,7 +143,7 @@ spec fn is_advice_on(planned: Show, advice: [Advice], options: Options, step: St
       is_as_asked(advised, broadcast, jobs, tolerance, planned, options) and given == advice
     }
   } else {
-    any trimming.advise_in_steps(advised, broadcast, jobs, tolerance, size) returned given {
+    any steps.advise_in_steps(advised, broadcast, jobs, tolerance, size) returned given {
       is_as_asked(advised, broadcast, jobs, tolerance, planned, options)
         and size == step
         and given == advice
@@ -180,7 +180,7 @@ fn trim(script: cli.File, field: cli.File, options: Options, step: Step?, out: P
 
   // No module starts until the file's name was found to be free, and without one nothing is saved.
   claim before trimming.advise(_, _, _, _) { out is none or io.exists returned false }
-  claim before trimming.advise_in_steps(_, _, _, _, _) { out is none or io.exists returned false }
+  claim before steps.advise_in_steps(_, _, _, _, _) { out is none or io.exists returned false }
   claim if out is none { io.save_new never called }
 
   (planned, field_text) = read_show(script, field) catch e { return report_error(2, e.message) }
@@ -194,7 +194,7 @@ fn trim(script: cli.File, field: cli.File, options: Options, step: Step?, out: P
   advice = with Field = Processes(options.timeout) {
     match step {
       none => trimming.advise(planned, broadcast, options.jobs, tolerance)
-      some(size) => trimming.advise_in_steps(planned, broadcast, options.jobs, tolerance, size)
+      some(size) => steps.advise_in_steps(planned, broadcast, options.jobs, tolerance, size)
     } catch _ {
       return report_error(3, "the dry run was interrupted")
     }

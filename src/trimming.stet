@@ -1,10 +1,11 @@
 // Finds the trim that would centre each module's errors, and keeps it only if it passes a dry run.
 import ./answers { Fault }
 import ./broadcast { Broadcast }
-import ./judge { Finding, Judgment, Tolerance, is_good }
+import ./judge { Finding, Judgment, Tolerance }
 import ./rehearsal { Jobs }
 import ./show { Hardware, Show, Trim }
 import ./steps { Step, rounded }
+import ./trials { has_had, has_passed }
 import ./units { Millis, max_micros }
 
 // A cue's corrected time less its scripted time, in microseconds.
@@ -22,7 +23,7 @@ pub type Outcome =
   | fails_rounded  // It passes without a step.
   | trimmed
 
-fn Outcome.fault(self) -> Fault? {
+pub fn Outcome.fault(self) -> Fault? {
   if self is :unchecked(fault) { fault } else { none }
 }
 
@@ -30,13 +31,13 @@ fn Outcome.fault(self) -> Fault? {
 pub data Advice { trim: Trim, errors: Errors?, outcome: Outcome }
 
 // What the first dry run says about a module: its outcome, or a new trim for the second.
-type Proposal =
+pub type Proposal =
   | settled(Outcome)
   | trial(Trim)
   // A trial of 0. The old trim may be what spread the errors, as it can't move an opening cue.
   | removal
 
-fn Proposal.trim(self) -> Trim? {
+pub fn Proposal.trim(self) -> Trim? {
   match self {
     :settled(_) => none
     :trial(trim) => trim
@@ -50,7 +51,7 @@ spec fn error_in(show: Show, judgment: Judgment) -> Int? {
   time - (try show.cues.get(judgment.cue)).time
 }
 
-spec fn are_errors_of(errors: Errors?, show: Show, finding: Finding) -> Bool {
+pub spec fn are_errors_of(errors: Errors?, show: Show, finding: Finding) -> Bool {
   range = errors
     else return every judgment in finding.judgments { error_in(show, judgment) is none }
   (any judgment in finding.judgments { error_in(show, judgment) == range.earliest })
@@ -73,7 +74,7 @@ spec fn centred(trim: Trim, errors: Errors) -> Int {
 }
 
 // The first four rules, in their order.
-spec fn is_proposed(
+pub spec fn is_proposed(
   proposal: Proposal,
   show: Show,
   finding: Finding,
@@ -152,7 +153,7 @@ spec fn follows(
     and is_concluded(advice, show, old_trim, first, proposal, trial)
 }
 
-fn errors_of(show: Show, finding: Finding) -> Errors? {
+pub fn errors_of(show: Show, finding: Finding) -> Errors? {
   claim are_errors_of(result, show, finding)
 
   var errors = List<Error>()
@@ -175,7 +176,7 @@ fn is_checked(finding: Finding) -> Bool {
     and finding.judgments.all(judgment => judgment.verdict is :within(_) | :flagged(_))
 }
 
-fn propose(show: Show, finding: Finding, trim: Trim, tolerance: Tolerance) -> Proposal {
+pub fn propose(show: Show, finding: Finding, trim: Trim, tolerance: Tolerance) -> Proposal {
   claim is_proposed(result, show, finding, trim, tolerance)
 
   if finding.passes() { return :settled(:within_tolerance) }
@@ -190,7 +191,7 @@ fn propose(show: Show, finding: Finding, trim: Trim, tolerance: Tolerance) -> Pr
   :trial(Trim.of(Millis.units(trim.units + midpoint)) else return :settled(:too_large))
 }
 
-fn outcome_of_trial(trial: Finding) -> Outcome {
+pub fn outcome_of_trial(trial: Finding) -> Outcome {
   claim if trial.is_in_order() { is_outcome_of(result, trial) }
 
   if not is_checked(trial) { return :unchecked(trial.fault) }
@@ -200,7 +201,7 @@ fn outcome_of_trial(trial: Finding) -> Outcome {
 }
 
 // `first` was found with the module's old trim, and `trial` with the one that was proposed, if any.
-fn conclude(
+pub fn conclude(
   show: Show,
   old_trim: Trim,
   first: Finding,
@@ -219,34 +220,6 @@ fn conclude(
     Advice { trim, errors: errors_of(show, trial), outcome }
   } else {
     Advice { trim: old_trim, errors: errors_of(show, first), outcome }
-  }
-}
-
-// Whether the module passed a dry run of this broadcast, in its own position and with its own
-// hardware but for this trim. It's judged against the script as it was written.
-spec fn has_passed(
-  show: Show,
-  broadcast: Broadcast,
-  module: Size,
-  trim: Trim,
-  tolerance: Tolerance,
-) -> Bool {
-  any rehearsal.rehearse(modules, sent, _, left_out) returned answers {
-    sent == broadcast
-      and not left_out.has(module)
-      and modules.get(module)?.hardware is some(tried)
-      and tried.trim() == trim
-      and show.modules.get(module)?.hardware is some(own)
-      and Hardware { ..tried, trim_ms: own.trim_ms } == own
-      and answers.get(module) is some(said)
-      and is_good(show, module, said, tolerance)
-  }
-}
-
-// Whether the module itself had this fault, in some dry run.
-spec fn has_had(module: Size, fault: Fault) -> Bool {
-  any rehearsal.rehearse(_, _, _, _) returned answers {
-    answers.get(module) is some(said) and said.fault == fault
   }
 }
 
@@ -340,251 +313,6 @@ pub fn advise(show: Show, broadcast: Broadcast, jobs: Jobs, tolerance: Tolerance
   advice
 }
 
-// Whether the finding is from a dry run of this broadcast, in which the module had this trim.
-spec fn is_measured(
-  finding: Finding,
-  show: Show,
-  broadcast: Broadcast,
-  module: Size,
-  trim: Trim,
-  tolerance: Tolerance,
-) -> Bool {
-  any rehearsal.rehearse(modules, sent, _, left_out) returned answers {
-    sent == broadcast
-      and not left_out.has(module)
-      and show.modules.get(module)?.hardware is some(own)
-      and modules.get(module)?.hardware == Hardware { ..own, trim_ms: trim }
-      and answers.size == show.modules.size
-      and identical(finding, judge.judge(show, answers, tolerance)[module])
-  }
-}
-
-// Runs the show on the modules that are given a trim here, each with that trim.
-fn run_with(
-  show: Show,
-  broadcast: Broadcast,
-  jobs: Jobs,
-  tolerance: Tolerance,
-  trims: [Trim?],
-) -> List<Finding> {
-  require trims.size == show.modules.size
-  claim rehearsal.rehearse.calls.size == 1
-  claim if succeeds { result.size == trims.size }
-  claim if succeeds {
-    every module, finding in result {
-      if finding.fault is some(fault) { has_had(module, fault) }
-    }
-  }
-
-  claim if succeeds {
-    every module, finding in result {
-      finding.is_in_order()
-        and if trims[module] is some(trim) {
-          is_measured(finding, show, broadcast, module, trim, tolerance)
-            and (not finding.passes() or has_passed(show, broadcast, module, trim, tolerance))
-        }
-    }
-  }
-
-  var retrimmed = show.modules, left_out = Set<Size>()
-  for module, trim in trims {
-    invariant retrimmed.size == show.modules.size
-    invariant every n, own in show.modules {
-      if n < module and trims[n] is some(given) {
-        retrimmed[n].hardware == Hardware { ..own.hardware, trim_ms: given } and not left_out.has(n)
-      } else {
-        retrimmed[n].hardware == own.hardware and left_out.has(n) == (n < module)
-      }
-    }
-
-    if trim is none { left_out.add(module) } else { retrimmed[module].hardware.trim_ms = trim }
-  }
-
-  judge.judge(show, rehearsal.rehearse(retrimmed, broadcast, jobs, left_out), tolerance)
-}
-
-// The rounded trim, unless it's the one that has been measured already.
-fn trim_to_retest(advice: Advice, step: Step) -> Trim? {
-  trim = rounded(advice.trim, step)
-  if trim == advice.trim { none } else { trim }
-}
-
-fn Proposal.rounded(self, step: Step) -> Proposal {
+pub fn Proposal.rounded(self, step: Step) -> Proposal {
   if self is :trial(trim) { :trial(rounded(trim, step)) } else { self }
-}
-
-// What's proposed from the `retest`, if that was of the module's old trim, rounded. One that was
-// within tolerance starts afresh. Any other has had its new trim, but may not have tried 0.
-fn propose_again(
-  show: Show,
-  old_trim: Trim,
-  advice: Advice,
-  retest: Finding,
-  tolerance: Tolerance,
-  step: Step,
-) -> Proposal? {
-  trim = rounded(old_trim, step)
-  if trim_to_retest(advice, step) != trim { return none }
-
-  proposal = propose(show, retest, trim, tolerance)
-  match advice.outcome {
-    :within_tolerance => proposal.rounded(step)
-    :trimmed | :too_large | :still_flagged(_) if proposal is :removal => proposal
-    else => none
-  }
-}
-
-// The trim that a module goes to next, if its trim was rounded for the `retest` and failed it.
-fn fallback_trim(
-  show: Show,
-  old_trim: Trim,
-  advice: Advice,
-  retest: Finding,
-  tolerance: Tolerance,
-  step: Step,
-) -> Trim? {
-  if trim_to_retest(advice, step) is none or retest.passes() { return none }
-  if propose_again(show, old_trim, advice, retest, tolerance, step) is some(proposal) {
-    return proposal.trim()
-  }
-
-  if advice.outcome is :trimmed { rounded(old_trim, step) } else { none }
-}
-
-// A module that failed with `outcome` keeps its old trim, which was rounded for this finding. If it
-// now passes it has to be counted, since `check` would pass it.
-fn keep_rounded(show: Show, trim: Trim, finding: Finding, outcome: Outcome) -> Advice {
-  errors = errors_of(show, finding)
-  if outcome is :unchecked(_) or finding.fault is not none {
-    Advice { trim, errors, outcome: :unchecked(outcome.fault() else finding.fault) }
-  } else {
-    Advice { trim, errors, outcome: if finding.passes() { :within_tolerance } else { outcome } }
-  }
-}
-
-// Rounds the advice. `retest` and `fallback` were found with the trims of those names, if any.
-fn revise(
-  show: Show,
-  old_trim: Trim,
-  advice: Advice,
-  retest: Finding,
-  fallback: Finding,
-  tolerance: Tolerance,
-  step: Step,
-) -> Advice {
-  claim if result.outcome is :unchecked(some(fault)) {
-    advice.outcome.fault() == fault or retest.fault == fault or fallback.fault == fault
-  }
-
-  trim = trim_to_retest(advice, step) else return advice
-  if propose_again(show, old_trim, advice, retest, tolerance, step) is some(proposal) {
-    return conclude(show, trim, retest, proposal, fallback)
-  }
-
-  if advice.outcome is not :trimmed { return keep_rounded(show, trim, retest, advice.outcome) }
-  if retest.passes() {
-    return Advice { trim, errors: errors_of(show, retest), outcome: :trimmed }
-  }
-
-  keep_rounded(show, rounded(old_trim, step), fallback, outcome_of_trial(retest))
-}
-
-// If a module fails with a step, the reason is the one that it had without, or else the step
-// itself.
-table outcome_with_step(exact: Outcome, revised: Outcome) -> Outcome {
-  _                             | :within_tolerance or :trimmed or :unchecked(_) => revised
-  :within_tolerance or :trimmed | _ => :fails_rounded
-  _                             | _ => exact
-}
-
-// Gives the same advice with its trims rounded. A rounded trim can pass or fail where the exact one
-// didn't, so each gets a dry run of its own.
-pub fn advise_in_steps(
-  show: Show,
-  broadcast: Broadcast,
-  jobs: Jobs,
-  tolerance: Tolerance,
-  step: Step,
-) -> List<Advice> {
-  claim if succeeds { result.size == show.modules.size }
-  claim rehearsal.rehearse.calls.size <= 4
-  claim if succeeds {
-    every one in result { one.trim.units % step == 0 }
-  }
-
-  // No module is counted as passing with a trim that it hasn't passed with.
-  claim if succeeds {
-    every module, one in result {
-      if one.outcome is :within_tolerance | :trimmed {
-        has_passed(show, broadcast, module, one.trim, tolerance)
-      }
-    }
-  }
-
-  // No module is given another's fault.
-  claim if succeeds {
-    every module, one in result {
-      if one.outcome is :unchecked(some(fault)) { has_had(module, fault) }
-    }
-  }
-
-  // A module that isn't trimmed has its old trim, rounded.
-  claim if succeeds {
-    every module, one in result {
-      one.outcome is :trimmed or one.trim == rounded(show.modules[module].hardware.trim(), step)
-    }
-  }
-
-  // The step is blamed for just those modules that it made fail, and that can be checked.
-  claim if succeeds {
-    any advise(_, _, _, _) returned exact {
-      every module, one in result {
-        (one.outcome is :fails_rounded)
-          == (exact[module].outcome is :within_tolerance | :trimmed
-            and one.outcome is not :within_tolerance | :trimmed | :unchecked(_))
-      }
-    }
-  }
-
-  // Advice that needs no rounding stays as it is. Any other has its errors measured again, and
-  // keeps its result unless the rounded trim had a fault, the opposite verdict, or errors so far
-  // apart that 0 was tried, and passed or couldn't be checked.
-  claim if succeeds {
-    any advise(_, _, _, _) returned exact {
-      every module, one in result {
-        trim = rounded(exact[module].trim, step)
-        if trim == exact[module].trim {
-          one == exact[module]
-        } else {
-          (any finding: Finding {
-            is_measured(finding, show, broadcast, module, one.trim, tolerance)
-              and are_errors_of(one.errors, show, finding)
-          })
-            and any retest: Finding {
-              is_measured(retest, show, broadcast, module, trim, tolerance)
-                and (retest.fault is not none
-                  or retest.passes() != (exact[module].outcome is :within_tolerance | :trimmed)
-                  or (is_proposed(:removal, show, retest, trim, tolerance)
-                    and (one.outcome is :unchecked(_)
-                      or (one.outcome is :trimmed and one.trim == 0)))
-                  or (one.trim == trim and one.outcome == exact[module].outcome))
-            }
-        }
-      }
-    }
-  }
-
-  exact = advise(show, broadcast, jobs, tolerance)
-  retests = run_with(show, broadcast, jobs, tolerance, exact.map(one => trim_to_retest(one, step)))
-  fallback_trims = List.filled_by(exact.size, module => {
-    old_trim = show.modules[module].hardware.trim()
-    fallback_trim(show, old_trim, exact[module], retests[module], tolerance, step)
-  })
-
-  fallbacks = run_with(show, broadcast, jobs, tolerance, fallback_trims)
-  List.filled_by(exact.size, module => {
-    old_trim = show.modules[module].hardware.trim()
-    one = revise(show, old_trim, exact[module], retests[module], fallbacks[module], tolerance, step)
-    Advice { ..one, outcome: outcome_with_step(exact[module].outcome, one.outcome) }
-  })
 }
