@@ -5,8 +5,7 @@ import ./rehearsal { Jobs }
 import ./show { Show, Trim }
 import ./trials { has_had, has_passed, is_measured, run_with }
 import ./trimming {
-  Advice, Outcome, Proposal, advise, are_errors_of, conclude, errors_of, is_proposed,
-  outcome_of_trial, propose,
+  Advice, Outcome, advice_from, advise, are_errors_of, is_proposed, outcome_of_trial, propose,
 }
 import ./units { Millis }
 
@@ -37,88 +36,91 @@ fn trim_to_retest(advice: Advice, step: Step) -> Trim? {
   if trim == advice.trim { none } else { trim }
 }
 
-// What's proposed from the `retest`, if that was of the module's old trim, rounded. One that was
-// within tolerance starts afresh. Any other has had its new trim, but may not have tried 0.
-fn propose_again(
+// What becomes of a module after its retest, which is the dry run with its trim rounded.
+type Route =
+  | unchanged      // Its trim is a multiple of the step already, so it had no retest.
+  | keep(Outcome)  // It keeps the trim of its retest.
+  // It's trimmed if this trim passes the last dry run. Otherwise it keeps the trim of its retest.
+  | trial(trim: Trim, if_flagged: Outcome)
+  // It goes back to its old trim, rounded, which the last dry run measures.
+  | go_back(trim: Trim, if_failing: Outcome)
+
+// The trim that the module has in the last dry run, if it needs one.
+fn Route.last_trim(self) -> Trim? {
+  match self {
+    :unchanged | :keep(_) => none
+    :trial(trim, _) | :go_back(trim, _) => trim
+  }
+}
+
+// This is the table under "Rounding the trims" in README.md. `exact` is the advice without a step.
+fn choose_route(
   show: Show,
   old_trim: Trim,
-  advice: Advice,
+  exact: Advice,
   retest: Finding,
   tolerance: Tolerance,
   step: Step,
-) -> Proposal? {
-  trim = rounded(old_trim, step)
-  if trim_to_retest(advice, step) != trim { return none }
+) -> Route {
+  trim = trim_to_retest(exact, step) else return :unchanged
+  old_rounded = rounded(old_trim, step)
 
+  // What the retest would call for, if it had been the module's first dry run.
   proposal = propose(show, retest, trim, tolerance)
-  match advice.outcome {
-    :within_tolerance => proposal.rounded(step)
-    :trimmed | :too_large | :still_flagged(_) if proposal is :removal => proposal
-    else => none
+  match exact.outcome {
+    :trimmed => match proposal {
+      :settled(:within_tolerance) => :keep(:trimmed)
+      :settled(:unchecked(fault)) => :go_back(old_rounded, :unchecked(fault))
+
+      // The retest has measured the old trim too, which leaves the last dry run free.
+      :removal if trim == old_rounded => :trial(0, :fails_rounded)
+      else => :go_back(old_rounded, :fails_rounded)
+    }
+    :within_tolerance => match proposal {
+      :settled(:within_tolerance) => :keep(:within_tolerance)
+      :settled(:unchecked(fault)) => :keep(:unchecked(fault))
+      :settled(_) => :keep(:fails_rounded)
+      :removal => :trial(0, :fails_rounded)
+      :trial(new_trim) => :trial(rounded(new_trim, step), :fails_rounded)
+    }
+    :too_large | :still_flagged(_) if proposal is :removal => :trial(0, exact.outcome)
+
+    // Errors that were too far apart have had their trial of 0 already.
+    :too_large | :still_flagged(_) | :too_far_apart | :unchecked(_) =>
+      :keep(outcome_with_old_trim(retest, exact.outcome))
+    :fails_rounded => panic("the exact advice has no step to blame")
   }
 }
 
-// The trim that a module goes to next, if its trim was rounded for the `retest` and failed it.
-fn fallback_trim(
+// The result of a module that has failed, and is left with its old trim, rounded, which `finding`
+// measured. If it now passes it has to be counted, since `check` would pass it.
+fn outcome_with_old_trim(finding: Finding, failure: Outcome) -> Outcome {
+  if failure is :unchecked(first_fault) { return :unchecked(first_fault else finding.fault) }
+  if finding.fault is not none { return :unchecked(finding.fault) }
+  if finding.passes() { :within_tolerance } else { failure }
+}
+
+// Returns the advice at the end of the route. `last` is from the last dry run.
+fn follow_route(
   show: Show,
-  old_trim: Trim,
-  advice: Advice,
+  route: Route,
+  exact: Advice,
   retest: Finding,
-  tolerance: Tolerance,
-  step: Step,
-) -> Trim? {
-  if trim_to_retest(advice, step) is none or retest.passes() { return none }
-  if propose_again(show, old_trim, advice, retest, tolerance, step) is some(proposal) {
-    return proposal.trim()
-  }
-
-  if advice.outcome is :trimmed { rounded(old_trim, step) } else { none }
-}
-
-// A module that failed with `outcome` keeps its old trim, which was rounded for this finding. If it
-// now passes it has to be counted, since `check` would pass it.
-fn keep_rounded(show: Show, trim: Trim, finding: Finding, outcome: Outcome) -> Advice {
-  errors = errors_of(show, finding)
-  if outcome is :unchecked(_) or finding.fault is not none {
-    Advice { trim, errors, outcome: :unchecked(outcome.fault() else finding.fault) }
-  } else {
-    Advice { trim, errors, outcome: if finding.passes() { :within_tolerance } else { outcome } }
-  }
-}
-
-// Rounds the advice. `retest` and `fallback` were found with the trims of those names, if any.
-fn revise(
-  show: Show,
-  old_trim: Trim,
-  advice: Advice,
-  retest: Finding,
-  fallback: Finding,
-  tolerance: Tolerance,
+  last: Finding,
   step: Step,
 ) -> Advice {
-  claim if result.outcome is :unchecked(some(fault)) {
-    advice.outcome.fault() == fault or retest.fault == fault or fallback.fault == fault
+  retested = rounded(exact.trim, step)
+  match route {
+    :unchanged => exact
+    :keep(outcome) => advice_from(show, retested, retest, outcome)
+    :trial(trim, if_flagged) => match outcome_of_trial(last) {
+      :trimmed => advice_from(show, trim, last, :trimmed)
+      :unchecked(fault) => advice_from(show, retested, retest, :unchecked(fault))
+      else => advice_from(show, retested, retest, if_flagged)
+    }
+    :go_back(trim, if_failing) =>
+      advice_from(show, trim, last, outcome_with_old_trim(last, if_failing))
   }
-
-  trim = trim_to_retest(advice, step) else return advice
-  if propose_again(show, old_trim, advice, retest, tolerance, step) is some(proposal) {
-    return conclude(show, trim, retest, proposal, fallback)
-  }
-
-  if advice.outcome is not :trimmed { return keep_rounded(show, trim, retest, advice.outcome) }
-  if retest.passes() {
-    return Advice { trim, errors: errors_of(show, retest), outcome: :trimmed }
-  }
-
-  keep_rounded(show, rounded(old_trim, step), fallback, outcome_of_trial(retest))
-}
-
-// If a module fails with a step, the reason is the one that it had without, or else the step
-// itself.
-table outcome_with_step(exact: Outcome, revised: Outcome) -> Outcome {
-  _                             | :within_tolerance or :trimmed or :unchecked(_) => revised
-  :within_tolerance or :trimmed | _ => :fails_rounded
-  _                             | _ => exact
 }
 
 // Gives the same advice with its trims rounded. A rounded trim can pass or fail where the exact one
@@ -200,15 +202,13 @@ pub fn advise_in_steps(
 
   exact = advise(show, broadcast, jobs, tolerance)
   retests = run_with(show, broadcast, jobs, tolerance, exact.map(one => trim_to_retest(one, step)))
-  fallback_trims = List.filled_by(exact.size, module => {
+  routes = List.filled_by(exact.size, module => {
     old_trim = show.modules[module].hardware.trim()
-    fallback_trim(show, old_trim, exact[module], retests[module], tolerance, step)
+    choose_route(show, old_trim, exact[module], retests[module], tolerance, step)
   })
 
-  fallbacks = run_with(show, broadcast, jobs, tolerance, fallback_trims)
+  lasts = run_with(show, broadcast, jobs, tolerance, routes.map(route => route.last_trim()))
   List.filled_by(exact.size, module => {
-    old_trim = show.modules[module].hardware.trim()
-    one = revise(show, old_trim, exact[module], retests[module], fallbacks[module], tolerance, step)
-    Advice { ..one, outcome: outcome_with_step(exact[module].outcome, one.outcome) }
+    follow_route(show, routes[module], exact[module], retests[module], lasts[module], step)
   })
 }

@@ -4,7 +4,6 @@ import ./broadcast { Broadcast }
 import ./judge { Finding, Judgment, Tolerance }
 import ./rehearsal { Jobs }
 import ./show { Hardware, Show, Trim }
-import ./steps { Step, rounded }
 import ./trials { has_had, has_passed }
 import ./units { Millis, max_micros }
 
@@ -23,10 +22,6 @@ pub type Outcome =
   | fails_rounded  // It passes without a step.
   | trimmed
 
-pub fn Outcome.fault(self) -> Fault? {
-  if self is :unchecked(fault) { fault } else { none }
-}
-
 // What the crew is told about one module. `errors` were measured with `trim`.
 pub data Advice { trim: Trim, errors: Errors?, outcome: Outcome }
 
@@ -37,7 +32,7 @@ pub type Proposal =
   // A trial of 0. The old trim may be what spread the errors, as it can't move an opening cue.
   | removal
 
-pub fn Proposal.trim(self) -> Trim? {
+fn Proposal.trim(self) -> Trim? {
   match self {
     :settled(_) => none
     :trial(trim) => trim
@@ -153,7 +148,7 @@ spec fn follows(
     and is_concluded(advice, show, old_trim, first, proposal, trial)
 }
 
-pub fn errors_of(show: Show, finding: Finding) -> Errors? {
+fn errors_of(show: Show, finding: Finding) -> Errors? {
   claim are_errors_of(result, show, finding)
 
   var errors = List<Error>()
@@ -168,6 +163,11 @@ pub fn errors_of(show: Show, finding: Finding) -> Errors? {
   }
 
   Errors { earliest: try errors.min(), latest: try errors.max() }
+}
+
+// `finding` has to be from a dry run with this trim.
+pub fn advice_from(show: Show, trim: Trim, finding: Finding, outcome: Outcome) -> Advice {
+  Advice { trim, errors: errors_of(show, finding), outcome }
 }
 
 fn is_checked(finding: Finding) -> Bool {
@@ -201,7 +201,7 @@ pub fn outcome_of_trial(trial: Finding) -> Outcome {
 }
 
 // `first` was found with the module's old trim, and `trial` with the one that was proposed, if any.
-pub fn conclude(
+fn conclude(
   show: Show,
   old_trim: Trim,
   first: Finding,
@@ -217,9 +217,9 @@ pub fn conclude(
   }
 
   if proposal.trim() is some(trim) and outcome is :trimmed {
-    Advice { trim, errors: errors_of(show, trial), outcome }
+    advice_from(show, trim, trial, outcome)
   } else {
-    Advice { trim: old_trim, errors: errors_of(show, first), outcome }
+    advice_from(show, old_trim, first, outcome)
   }
 }
 
@@ -311,8 +311,4 @@ pub fn advise(show: Show, broadcast: Broadcast, jobs: Jobs, tolerance: Tolerance
   }
 
   advice
-}
-
-pub fn Proposal.rounded(self, step: Step) -> Proposal {
-  if self is :trial(trim) { :trial(rounded(trim, step)) } else { self }
 }

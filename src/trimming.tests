@@ -3,7 +3,7 @@ import ./drift { Pulse }
 import ./show { Cue, Module }
 
 // One module, whose cues are out of order. With pulses at 0 s and 1 s, the last is out of reach.
-fn show_of(cues: Size) -> Show {
+pub fn show_of(cues: Size) -> Show {
   times = [3_000_000, 1_000_000, 2_000_000, 5_000_000]
   Show {
     modules: [Module { name: "a" }],
@@ -13,7 +13,7 @@ fn show_of(cues: Size) -> Show {
 
 // Judges a module with a perfect clock that has these errors, against a tolerance of 10 µs. A none
 // is a cue that it didn't fire.
-fn finding_with(errors: [Int?], pulses: Size = 2, fault: Fault? = none) -> Finding {
+pub fn finding_with(errors: [Int?], pulses: Size = 2, fault: Fault? = none) -> Finding {
   show = show_of(errors.size)
   var said = Answers { fault }
   for n in 0..pulses {
