@@ -141,9 +141,7 @@ pub fn advise_in_steps(
   // No module is counted as passing with a trim that it hasn't passed with.
   claim if succeeds {
     every module, one in result {
-      if one.outcome is :within_tolerance | :trimmed {
-        has_passed(show, broadcast, module, one.trim, tolerance)
-      }
+      if one.outcome.counts_as_passed() { has_passed(show, broadcast, module, one.trim, tolerance) }
     }
   }
 
@@ -166,8 +164,9 @@ pub fn advise_in_steps(
     any advise(_, _, _, _) returned exact {
       every module, one in result {
         (one.outcome is :fails_rounded)
-          == (exact[module].outcome is :within_tolerance | :trimmed
-            and one.outcome is not :within_tolerance | :trimmed | :unchecked(_))
+          == (exact[module].outcome.counts_as_passed()
+            and not one.outcome.counts_as_passed()
+            and one.outcome is not :unchecked(_))
       }
     }
   }
@@ -189,7 +188,7 @@ pub fn advise_in_steps(
             and any retest: Finding {
               is_measured(retest, show, broadcast, module, trim, tolerance)
                 and (retest.fault is not none
-                  or retest.passes() != (exact[module].outcome is :within_tolerance | :trimmed)
+                  or retest.passes() != exact[module].outcome.counts_as_passed()
                   or (is_proposed(:removal, show, retest, trim, tolerance)
                     and (one.outcome is :unchecked(_)
                       or (one.outcome is :trimmed and one.trim == 0)))

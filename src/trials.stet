@@ -3,10 +3,26 @@ import ./answers { Fault }
 import ./broadcast { Broadcast }
 import ./judge { Finding, Tolerance, is_good }
 import ./rehearsal { Jobs }
-import ./show { Hardware, Show, Trim }
+import ./show { Hardware, Module, Show, Trim }
 
-// Whether the module passed a dry run of this broadcast, in its own position and with its own
-// hardware but for this trim. It's judged against the script as it was written.
+// Whether a dry run of these modules includes this one of the show's, in its own position and with
+// its own hardware but for this trim.
+spec fn tries(
+  modules: [Module],
+  left_out: Set<Size>,
+  show: Show,
+  module: Size,
+  trim: Trim,
+) -> Bool {
+  not left_out.has(module)
+    and modules.get(module)?.hardware is some(tried)
+    and tried.trim() == trim
+    and show.modules.get(module)?.hardware is some(own)
+    and Hardware { ..tried, trim_ms: own.trim_ms } == own
+}
+
+// Whether the module passed a dry run of this broadcast with this trim. It's judged against the
+// script as it was written.
 pub spec fn has_passed(
   show: Show,
   broadcast: Broadcast,
@@ -16,24 +32,13 @@ pub spec fn has_passed(
 ) -> Bool {
   any rehearsal.rehearse(modules, sent, _, left_out) returned answers {
     sent == broadcast
-      and not left_out.has(module)
-      and modules.get(module)?.hardware is some(tried)
-      and tried.trim() == trim
-      and show.modules.get(module)?.hardware is some(own)
-      and Hardware { ..tried, trim_ms: own.trim_ms } == own
+      and tries(modules, left_out, show, module, trim)
       and answers.get(module) is some(said)
       and is_good(show, module, said, tolerance)
   }
 }
 
-// Whether the module itself had this fault, in some dry run.
-pub spec fn has_had(module: Size, fault: Fault) -> Bool {
-  any rehearsal.rehearse(_, _, _, _) returned answers {
-    answers.get(module) is some(said) and said.fault == fault
-  }
-}
-
-// Whether the finding is from a dry run of this broadcast, in which the module had this trim.
+// Whether this is the module's finding from such a dry run.
 pub spec fn is_measured(
   finding: Finding,
   show: Show,
@@ -44,11 +49,16 @@ pub spec fn is_measured(
 ) -> Bool {
   any rehearsal.rehearse(modules, sent, _, left_out) returned answers {
     sent == broadcast
-      and not left_out.has(module)
-      and show.modules.get(module)?.hardware is some(own)
-      and modules.get(module)?.hardware == Hardware { ..own, trim_ms: trim }
+      and tries(modules, left_out, show, module, trim)
       and answers.size == show.modules.size
       and identical(finding, judge.judge(show, answers, tolerance)[module])
+  }
+}
+
+// Whether the module itself had this fault, in some dry run.
+pub spec fn has_had(module: Size, fault: Fault) -> Bool {
+  any rehearsal.rehearse(_, _, _, _) returned answers {
+    answers.get(module) is some(said) and said.fault == fault
   }
 }
 

@@ -49,7 +49,7 @@ pub fn TrimReport.new(show: Show, advice: [Advice]) -> TrimReport {
       and (outcome == "trimmed") == (advice[module].outcome is :trimmed)
   }
 
-  claim result.passes == every one in advice { one.outcome is :within_tolerance | :trimmed }
+  claim result.passes == every one in advice { one.outcome.counts_as_passed() }
 
   var rows = List<Row>()
   for module, one in advice { rows.push(module_row(show, show.modules[module].name, one)) }

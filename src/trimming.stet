@@ -3,8 +3,8 @@ import ./answers { Fault }
 import ./broadcast { Broadcast }
 import ./judge { Finding, Judgment, Tolerance }
 import ./rehearsal { Jobs }
-import ./show { Hardware, Show, Trim }
-import ./trials { has_had, has_passed }
+import ./show { Show, Trim }
+import ./trials { has_had, has_passed, run_with }
 import ./units { Millis, max_micros }
 
 // A cue's corrected time less its scripted time, in microseconds.
@@ -21,6 +21,9 @@ pub type Outcome =
   | still_flagged(cue: Size)
   | fails_rounded  // It passes without a step.
   | trimmed
+
+// Only claims use this, so that a slip in the code that counts the modules can't change it too.
+pub spec fn Outcome.counts_as_passed(self) -> Bool { self is :within_tolerance | :trimmed }
 
 // What the crew is told about one module. `errors` were measured with `trim`.
 pub data Advice { trim: Trim, errors: Errors?, outcome: Outcome }
@@ -68,7 +71,7 @@ spec fn centred(trim: Trim, errors: Errors) -> Int {
   trim.units + if sum < 0 { -(-sum).floor_div(2) } else { sum.floor_div(2) }
 }
 
-// The first four rules, in their order.
+// Whether this is what a dry run with the old trim calls for. The earliest case that applies wins.
 pub spec fn is_proposed(
   proposal: Proposal,
   show: Show,
@@ -90,7 +93,7 @@ pub spec fn is_proposed(
   }
 }
 
-// The last three rules.
+// Whether this is the result of a module whose new trim was tried in this dry run.
 spec fn is_outcome_of(outcome: Outcome, trial: Finding) -> Bool {
   match outcome {
     :unchecked(fault) => cant_be_checked(trial) and fault == trial.fault
@@ -134,7 +137,7 @@ spec fn is_concluded(
   }
 }
 
-// Whether the rules call for this proposal, and then for this advice.
+// Whether the first dry run calls for this proposal, and the trial for this advice.
 spec fn follows(
   advice: Advice,
   show: Show,
@@ -231,9 +234,7 @@ pub fn advise(show: Show, broadcast: Broadcast, jobs: Jobs, tolerance: Tolerance
   // No module is counted as passing with a trim that it hasn't passed with.
   claim if succeeds {
     every module, one in result {
-      if one.outcome is :within_tolerance | :trimmed {
-        has_passed(show, broadcast, module, one.trim, tolerance)
-      }
+      if one.outcome.counts_as_passed() { has_passed(show, broadcast, module, one.trim, tolerance) }
     }
   }
 
@@ -251,7 +252,7 @@ pub fn advise(show: Show, broadcast: Broadcast, jobs: Jobs, tolerance: Tolerance
     }
   }
 
-  // Each module's advice follows the rules, from what it said itself in the two runs.
+  // Each module's advice follows README.md's "Trim", from what it said itself in the two runs.
   claim if succeeds {
     any rehearsal.rehearse(as_given, _, _, none_left_out) returned first {
       any rehearsal.rehearse(retrimmed, _, _, left_out) returned second {
@@ -272,43 +273,15 @@ pub fn advise(show: Show, broadcast: Broadcast, jobs: Jobs, tolerance: Tolerance
   }
 
   findings = judge.judge(show, rehearsal.rehearse(show.modules, broadcast, jobs), tolerance)
-  var proposals = List<Proposal>(), retrimmed = show.modules, left_out = Set<Size>()
-  for module, finding in findings {
-    invariant proposals.size == module and retrimmed.size == show.modules.size
-    invariant every n, proposal in proposals {
-      is_proposed(proposal, show, findings[n], show.modules[n].hardware.trim(), tolerance)
-    }
+  proposals = List.filled_by(findings.size, module => {
+    propose(show, findings[module], show.modules[module].hardware.trim(), tolerance)
+  })
 
-    invariant every n, own in show.modules {
-      hardware = retrimmed[n].hardware
-      if proposals.get(n)?.trim() is some(trim) {
-        hardware == Hardware { ..own.hardware, trim_ms: trim } and not left_out.has(n)
-      } else {
-        hardware == own.hardware and left_out.has(n) == (n < module)
-      }
-    }
+  trials = run_with(show, broadcast, jobs, tolerance, proposals.map(proposal => proposal.trim()))
+  prove every rehearsal.rehearse(_, _, _, _) returned answers { answers.size == show.modules.size }
 
-    proposal = propose(show, finding, show.modules[module].hardware.trim(), tolerance)
-    match proposal.trim() {
-      none => left_out.add(module)
-      some(trim) => retrimmed[module].hardware.trim_ms = trim
-    }
-
-    proposals.push(proposal)
-  }
-
-  trials = judge.judge(show, rehearsal.rehearse(retrimmed, broadcast, jobs, left_out), tolerance)
-  var advice = List<Advice>()
-  for module, proposal in proposals {
-    invariant advice.size == module
-    invariant every n, one in advice {
-      is_concluded(one, show, show.modules[n].hardware.trim(), findings[n], proposals[n], trials[n])
-    }
-
+  List.filled_by(findings.size, module => {
     old_trim = show.modules[module].hardware.trim()
-    one = conclude(show, old_trim, findings[module], proposal, trials[module])
-    advice.push(one)
-  }
-
-  advice
+    conclude(show, old_trim, findings[module], proposals[module], trials[module])
+  })
 }
