@@ -1,0 +1,68 @@
+// Helpers that make up shows, and write them as files.
+import random
+import ../units { Millis, Seconds }
+
+pub type Jitter = Int where 0 <= it <= 2_000_000  // Enough to put pulses out of order.
+pub type TrimMicros = Int where -1_000_000 <= it <= 1_000_000
+pub type Loss = Int where 0 <= it <= 100
+pub type Second = Int where 0 <= it <= 11
+pub type Micros = Int where 0 <= it <= 999_999
+pub type Owner = Int where 0 <= it <= 2
+
+// A module's hardware. Its times are in microseconds, except `deaf_from_s`.
+pub data Model {
+  offset: i32,
+  drift_ppm: i16,
+  jitter: Jitter?,
+  delay: u16,
+  loss_percent: Loss,
+  deaf_from_s: Second?,
+  trim: TrimMicros?,
+}
+
+pub const columns = [
+  "offset_ms", "drift_ppm", "jitter_ms", "delay_ms", "loss_percent", "deaf_from_s", "trim_ms",
+]
+
+pub fn Model.cells(self) -> List<Text> {
+  [
+    Millis.units(@offset).text(),
+    "{@drift_ppm}",
+    Millis.units(@jitter else 0).text(),
+    Millis.units(@delay).text(),
+    "{@loss_percent}",
+    @deaf_from_s.map(second => "{second}") else "",
+    @trim.map(micros => Millis.units(micros).text()) else "",
+  ]
+}
+
+pub fn field_with(modules: [Model], trims: [Int]) -> Text {
+  var field = "module,{columns.join(",")}\n"
+  for n, model in modules {
+    field += "m{n},{Model { ..model, trim: trims[n] }.cells().join(",")}\n"
+  }
+
+  field
+}
+
+pub fn script_with(cues: [(Owner, Int)]) -> Text {
+  var script = "cue,module,time_s\n"
+  for cue, (owner, time) in cues { script += "q{cue},m{owner},{Seconds.units(time)}\n" }
+  script
+}
+
+// Generated hardware is often too good or too bad to trim, so these are nearer to real modules.
+pub fn realistic_show(edit rng: random.Rng) -> (List<Model>, List<(Owner, Int)>) {
+  modules = List.filled_by(3, _ => Model {
+    offset: i32(rng.between(-100_000, 100_000)),
+    drift_ppm: i16(rng.between(-9000, 9000)),
+    jitter: rng.below(500),
+    delay: u16(rng.below(40_000)),
+    loss_percent: rng.below(30),
+    deaf_from_s: if rng.below(4) == 0 { rng.between(2, 5) } else { none },
+    trim: rng.between(-20_000, 20_000),
+  })
+
+  cues = List.filled_by(7, _ => (Owner(rng.below(3)), rng.below(24) * 500_000))
+  (modules, cues)
+}

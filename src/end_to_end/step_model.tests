@@ -1,0 +1,168 @@
+// Compares `trim --step` with `trim` alone and with `check`, on generated shows.
+import random
+import server/scenarios { read_file, run_command, write_file }
+import ../main { with_files }
+import ../steps { Step }
+import ../units { Millis, Seconds }
+import ./output { is_pass, micros_of }
+import ./shows { Micros, Model, Owner, Second, field_with, realistic_show, script_with }
+import ./trim_model { Delay, check_each, expect_verdict }
+
+fn nearest_multiple(trim: Int, step: Int) -> Int {
+  below = trim.floor_div(step) * step
+  [below, below + step]
+      .filter(multiple => multiple.abs() <= 1_000_000)
+      .min_by(multiple => ((multiple - trim).abs(), multiple.abs()))
+    else panic("one of them is nearer to zero than the trim")
+}
+
+// Runs `trim --step`, and compares it with `trim` alone and with what `check` says of each rounded
+// trim. Returns each module's result without the step and with it.
+fn compare_steps(
+  modules: [Model],
+  cues: [(Owner, Int)],
+  tolerance: Int,
+  step: Int,
+) -> List<(Text, Text)> {
+  owners = cues.map(cue => cue.0)
+  old_trims = modules.map(model => Int(model.trim else 0))
+  write_file("script", script_with(cues))
+  write_file("field", field_with(modules, old_trims))
+
+  command = "trim script field --tolerance {tolerance}us"
+  rows = run_command(command).stdout.lines()[1..4].map(row => row.words().map(word => copy word))
+  exact = rows.map(row => row[4..].join(" "))
+  var trims = rows.map(row => nearest_multiple(micros_of(row[1]), step)), results = copy exact
+  write_file("rounded", field_with(modules, trims))
+  for module, checked in check_each("rounded", owners, tolerance) {
+    var others = copy trims
+    is_too_far_apart = checked.is_too_far_apart(tolerance)
+    has_old_trim = trims[module] == nearest_multiple(old_trims[module], step)
+    if is_too_far_apart and has_old_trim and exact[module] != "can't be checked" {
+      others[module] = 0
+      write_file("other", field_with(modules, others))
+      trial = check_each("other", owners, tolerance)[module].result_of_trial(true)
+      if trial == "trimmed" { trims[module] = 0 }
+      if trial == "trimmed" or is_pass(exact[module]) { results[module] = trial }
+      continue
+    }
+
+    if checked.passes() == is_pass(exact[module]) { continue }
+
+    // Rounding has changed its verdict.
+    if checked.passes() {
+      results[module] = "within tolerance"
+      continue
+    }
+
+    if exact[module] == "trimmed" {
+      others[module] = nearest_multiple(old_trims[module], step)
+      trims[module] = others[module]
+      write_file("other", field_with(modules, others))
+      passes = check_each("other", owners, tolerance)[module].passes()
+      results[module] = if passes { "within tolerance" } else { checked.result_of_trial() }
+    } else {
+      (settled, new_trim) = checked.next_step(trims[module], tolerance)
+      others[module] = nearest_multiple(new_trim, step)
+      write_file("other", field_with(modules, others))
+      results[module] =
+        settled else check_each("other", owners, tolerance)[module].result_of_trial()
+      if results[module] == "trimmed" { trims[module] = others[module] }
+    }
+  }
+
+  // Whichever way it came to fail, a module that's good without the step isn't blamed.
+  for module, edit result in results {
+    if is_pass(exact[module]) and not is_pass(result) and result != "can't be checked" {
+      result = "fails once its trim is rounded"
+    }
+  }
+
+  run = run_command("{command} --step {step}us --out out")
+  expect read_file("out") == field_with(modules, trims)
+  expect_verdict(run, results)
+  for module, checked in check_each("out", owners, tolerance) {
+    expect checked.passes() == is_pass(results[module])
+    expect run.stdout.lines()[1 + module].words().list().join(" ")
+      == checked.row(module, trims[module], results[module])
+  }
+
+  List.filled_by(3, module => (exact[module], results[module]))
+}
+
+test "with a step, check still passes just the modules that trim counted" (
+  modules: [Model; 3],
+  cues: [(Owner, Second, Micros); 5],
+  tolerance: u16,
+  step: Step,
+) with scenarios {
+  timed = cues.map(((owner, second, micros)) => (owner, second * 1_000_000 + micros))
+  with_files("", "", () => _ = compare_steps(modules, timed, tolerance, step))
+}
+
+test "a step changes a result only where it changes the verdict" with scenarios {
+  var rng = random.new(1), changes = Set<Text>()
+  for _ in 0..60 {
+    (modules, cues) = realistic_show(edit rng)
+    step = rng.between(1, 40_000)
+    with_files("", "", () => {
+      for (exact, result) in compare_steps(modules, cues, 8000, step) {
+        changes.add("{exact.cut(' ').0} to {result.cut(' ').0}")
+      }
+    })
+  }
+
+  // Rounding makes some of these modules fail. The next test has some that it makes pass.
+  for change in ["trimmed to fails", "within to fails", "within to trimmed"] {
+    expect changes.has(change)
+  }
+}
+
+// These fast clocks gain 15 ms between pulses, so a cue that's aimed before 5.015 s fires early.
+// m0's new trim does that once it's rounded, and m2's even when it's exact. m1 has an early cue.
+test "a module is counted if its old trim passes once it's rounded, whatever its new one does"
+    with scenarios {
+  perfect = Model {
+    offset: 0,
+    drift_ppm: 0,
+    jitter: none,
+    delay: 0,
+    loss_percent: 0,
+    deaf_from_s: none,
+    trim: none,
+  }
+
+  modules = [
+    Model { ..perfect, drift_ppm: 15_000, delay: 15_700, trim: 9000 },
+    Model { ..perfect, delay: 15_000, trim: 24_000 },
+    Model { ..perfect, drift_ppm: 15_000, delay: 15_500, trim: 9000 },
+  ]
+  cues: List<(Owner, Int)> = [(0, 5_031_000), (1, 9500), (1, 5_000_000), (2, 5_027_000)]
+  with_files("", "", () => {
+    expect compare_steps(modules, cues, 5500, 10_000) == [
+      ("trimmed", "within tolerance"),
+      ("errors too far apart", "within tolerance"),
+      ("cue q3 is flagged even when trimmed", "within tolerance"),
+    ]
+  })
+}
+
+// Each of these passes without a step. Rounding can leave it late, early, with errors too far apart
+// or needing too large a trim.
+test "a good module is never blamed for a step" (modules: [(Micros, Delay, Bool); 3], step: Step)
+    with scenarios {
+  var script = "cue,module,time_s\n", field = "module,delay_ms,trim_ms\n"
+  for n, (trim, late, is_set) in modules {
+    script += "1,m{n},{Seconds.units(trim)}\n2,m{n},2\n"
+    delay = Millis.units(if is_set { trim + late } else { trim })
+    field += "m{n},{delay},{Millis.units(if is_set { trim } else { 0 })}\n"
+  }
+
+  with_files(script, field, () => {
+    expect run_command("trim script field").exit_code == 0
+    for row in run_command("trim script field --step {step}us").stdout.lines()[1..4] {
+      result = row.words().list()[4..].join(" ")
+      expect is_pass(result) or result == "fails once its trim is rounded"
+    }
+  })
+}
