@@ -3,7 +3,7 @@ import exec { Script }
 import server/scenarios { CommandResult, run_command, write_file }
 import ../main { one_cue, with_files }
 import ../units { Seconds }
-import ./output { rows_of }
+import ./output { module_row, rows_of }
 
 test "a module that's far out and drifting passes once it's corrected" with scenarios {
   with_files(one_cue, "module,offset_ms,drift_ppm\nnorth,-60000,200\n", () => {
@@ -35,8 +35,7 @@ test "a module whose clock has stopped is unestimated, though it hears every pul
   with_files(one_cue, "module,drift_ppm\nnorth,-1000000\n", () => {
     run = run_command("check script field")
     expect run.exit_code == 1
-    expect run.stdout.lines()[1].words().list().join(" ")
-      == "north 3/3 - - 1 unestimated, clock didn't advance"
+    expect module_row(run.stdout, 0) == "north 3/3 - - 1 unestimated, clock didn't advance"
   })
 }
 
@@ -196,8 +195,7 @@ test "running again repeats a module's luck, and moving its row changes it" with
 
 test "a module that hears no pulse is unestimated, and has no fault" with scenarios {
   with_files(one_cue, "module,loss_percent\nnorth,100\n", () => {
-    expect run_command("check script field").stdout.lines()[1].words().list().join(" ")
-      == "north 0/3 - - 1 unestimated"
+    expect module_row(run_command("check script field").stdout, 0) == "north 0/3 - - 1 unestimated"
   })
 }
 

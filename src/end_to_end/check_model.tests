@@ -3,7 +3,7 @@ import server/scenarios { run_command }
 import ../main { with_files }
 import ../units { Millis, Seconds }
 import ./output { listed, rows_of }
-import ./shows { Micros, Model, Owner, Second, columns }
+import ./shows { DrawnCue, Model, columns, field_with, script_with, timed }
 
 type Few = Int where 0 <= it <= 3
 
@@ -91,40 +91,38 @@ fn flagged_row(start: Str, scripted: Int, corrected: Int, tolerance: Int) -> Tex
   "{start} {Seconds.units(corrected)} {if error > 0 { "+" } else { "" }}{Millis.units(error)}"
 }
 
+type Gap = Int where 1 <= it <= 3  // The seconds between pulses.
+type Jobs = Int where 1 <= it <= 3
+
 test "matches an exact model, with drift, jitter, loss and trims" (
   modules: [Model; 3],
-  cues: [(Owner, Second, Micros); 5],
+  drawn: [DrawnCue; 5],
   tolerance: u16,
-  gap: Owner,
-  jobs: Owner,
+  gap: Gap,
+  jobs: Jobs,
 ) with scenarios {
-  var field = "module,{columns.join(",")}\n", script = "cue,module,time_s\n", messages = ""
-  for module, model in modules { field += "m{module},{model.cells().join(",")}\n" }
-  times = cues.map(((_, second, micros)) => second * 1_000_000 + micros)
-  for cue, (owner, _, _) in cues {
-    script += "q{cue},m{owner},{Seconds.units(times[cue])}\n"
-    messages += "cue {cue} {owner} {times[cue]}\n"
-  }
+  cues = timed(drawn)
+  var messages = "", pulses_sent = 0
+  for cue, (owner, time) in cues { messages += "cue {cue} {owner} {time}\n" }
 
-  interval = (gap + 1) * 1_000_000
-  var pulses_sent = 0
-  while times.any(time => time >= (pulses_sent - 1) * interval) {
+  interval = gap * 1_000_000
+  while cues.any(((_, time)) => time >= (pulses_sent - 1) * interval) {
     messages += "sync {pulses_sent * interval}\n"
     pulses_sent += 1
   }
 
-  with_files(script, field, () => {
+  with_files(script_with(cues), field_with(modules), () => {
     run = run_command(
-      "check script field --tolerance {tolerance}us --sync-every {gap + 1}s --jobs {jobs + 1}"
+      "check script field --tolerance {tolerance}us --sync-every {gap}s --jobs {jobs}"
     )
     shown = rows_of(run.stdout, "Flagged")
     var flagged = List<Text>(), unchecked = List<Text>(), passed = 0
     for module, model in modules {
       said = model.run_alone("arm {module}\n{messages}disarm\n")
       (flagged_before, unchecked_before) = (flagged.size, unchecked.size)
-      for cue, (owner, _, _) in cues {
+      for cue, (owner, scripted) in cues {
         if owner != module { continue }
-        start = "m{module} q{cue} {Seconds.units(times[cue])}"
+        start = "m{module} q{cue} {Seconds.units(scripted)}"
         if not said.advances() {
           unchecked.push("{start} module unestimated")
           continue
@@ -135,11 +133,11 @@ test "matches an exact model, with drift, jitter, loss and trims" (
         time = nearest(
           numerator,
           denominator,
-          above => flagged_row(start, times[cue], above, tolerance) == shown_row,
+          above => flagged_row(start, scripted, above, tolerance) == shown_row,
         )
-        if flagged_row(start, times[cue], time, tolerance) is some(row) {
+        if flagged_row(start, scripted, time, tolerance) is some(row) {
           flagged.push(row)
-        } else if said.is_out_of_reach(times[cue]) {
+        } else if said.is_out_of_reach(scripted) {
           unchecked.push("{start} too long after its last pulse")
         }
       }

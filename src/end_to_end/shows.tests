@@ -2,12 +2,20 @@
 import random
 import ../units { Millis, Seconds }
 
-pub type Jitter = Int where 0 <= it <= 2_000_000  // Enough to put pulses out of order.
-pub type TrimMicros = Int where -1_000_000 <= it <= 1_000_000
-pub type Loss = Int where 0 <= it <= 100
-pub type Second = Int where 0 <= it <= 11
+type Jitter = Int where 0 <= it <= 2_000_000  // Enough to put pulses out of order.
+type TrimMicros = Int where -1_000_000 <= it <= 1_000_000
+type Loss = Int where 0 <= it <= 100
+type Second = Int where 0 <= it <= 11
 pub type Micros = Int where 0 <= it <= 999_999
-pub type Owner = Int where 0 <= it <= 2
+pub type Owner = Int where 0 <= it <= 2  // The modules are m0, m1 and m2.
+
+// Its time is drawn in two parts, so that it often falls on a pulse.
+pub type DrawnCue = (Owner, Second, Micros)
+
+// Returns each cue's owner, and its time in microseconds.
+pub fn timed(cues: [DrawnCue]) -> List<(Owner, Int)> {
+  cues.map(((owner, second, micros)) => (owner, second * 1_000_000 + micros))
+}
 
 // A module's hardware. Its times are in microseconds, except `deaf_from_s`.
 pub data Model {
@@ -36,13 +44,14 @@ pub fn Model.cells(self) -> List<Text> {
   ]
 }
 
-pub fn field_with(modules: [Model], trims: [Int]) -> Text {
+pub fn field_with(modules: [Model]) -> Text {
   var field = "module,{columns.join(",")}\n"
-  for n, model in modules {
-    field += "m{n},{Model { ..model, trim: trims[n] }.cells().join(",")}\n"
-  }
-
+  for n, model in modules { field += "m{n},{model.cells().join(",")}\n" }
   field
+}
+
+pub fn field_with_trims(modules: [Model], trims: [Int]) -> Text {
+  field_with(List.filled_by(modules.size, n => Model { ..modules[n], trim: trims[n] }))
 }
 
 pub fn script_with(cues: [(Owner, Int)]) -> Text {

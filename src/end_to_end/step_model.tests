@@ -4,8 +4,10 @@ import server/scenarios { read_file, run_command, write_file }
 import ../main { with_files }
 import ../steps { Step }
 import ../units { Millis, Seconds }
-import ./output { is_pass, micros_of }
-import ./shows { Micros, Model, Owner, Second, field_with, realistic_show, script_with }
+import ./output { advice_in, is_pass, module_row }
+import ./shows {
+  DrawnCue, Micros, Model, Owner, field_with_trims, realistic_show, script_with, timed,
+}
 import ./trim_model { Delay, check_each, expect_verdict }
 
 fn nearest_multiple(trim: Int, step: Int) -> Int {
@@ -27,20 +29,21 @@ fn compare_steps(
   owners = cues.map(cue => cue.0)
   old_trims = modules.map(model => Int(model.trim else 0))
   write_file("script", script_with(cues))
-  write_file("field", field_with(modules, old_trims))
+  write_file("field", field_with_trims(modules, old_trims))
 
   command = "trim script field --tolerance {tolerance}us"
-  rows = run_command(command).stdout.lines()[1..4].map(row => row.words().map(word => copy word))
-  exact = rows.map(row => row[4..].join(" "))
-  var trims = rows.map(row => nearest_multiple(micros_of(row[1]), step)), results = copy exact
-  write_file("rounded", field_with(modules, trims))
+  output = run_command(command).stdout
+  advice = List.filled_by(3, module => advice_in(output, module))
+  exact = advice.map(one => one.1)
+  var trims = advice.map(one => nearest_multiple(one.0, step)), results = copy exact
+  write_file("rounded", field_with_trims(modules, trims))
   for module, checked in check_each("rounded", owners, tolerance) {
     var others = copy trims
     is_too_far_apart = checked.is_too_far_apart(tolerance)
     has_old_trim = trims[module] == nearest_multiple(old_trims[module], step)
     if is_too_far_apart and has_old_trim and exact[module] != "can't be checked" {
       others[module] = 0
-      write_file("other", field_with(modules, others))
+      write_file("other", field_with_trims(modules, others))
       trial = check_each("other", owners, tolerance)[module].result_of_trial(true)
       if trial == "trimmed" { trims[module] = 0 }
       if trial == "trimmed" or is_pass(exact[module]) { results[module] = trial }
@@ -58,13 +61,13 @@ fn compare_steps(
     if exact[module] == "trimmed" {
       others[module] = nearest_multiple(old_trims[module], step)
       trims[module] = others[module]
-      write_file("other", field_with(modules, others))
+      write_file("other", field_with_trims(modules, others))
       passes = check_each("other", owners, tolerance)[module].passes()
       results[module] = if passes { "within tolerance" } else { checked.result_of_trial() }
     } else {
-      (settled, new_trim) = checked.next_step(trims[module], tolerance)
+      (settled, new_trim) = checked.next_trim(trims[module], tolerance)
       others[module] = nearest_multiple(new_trim, step)
-      write_file("other", field_with(modules, others))
+      write_file("other", field_with_trims(modules, others))
       results[module] =
         settled else check_each("other", owners, tolerance)[module].result_of_trial()
       if results[module] == "trimmed" { trims[module] = others[module] }
@@ -79,12 +82,11 @@ fn compare_steps(
   }
 
   run = run_command("{command} --step {step}us --out out")
-  expect read_file("out") == field_with(modules, trims)
+  expect read_file("out") == field_with_trims(modules, trims)
   expect_verdict(run, results)
   for module, checked in check_each("out", owners, tolerance) {
     expect checked.passes() == is_pass(results[module])
-    expect run.stdout.lines()[1 + module].words().list().join(" ")
-      == checked.row(module, trims[module], results[module])
+    expect module_row(run.stdout, module) == checked.row(module, trims[module], results[module])
   }
 
   List.filled_by(3, module => (exact[module], results[module]))
@@ -92,12 +94,11 @@ fn compare_steps(
 
 test "with a step, check still passes just the modules that trim counted" (
   modules: [Model; 3],
-  cues: [(Owner, Second, Micros); 5],
+  cues: [DrawnCue; 5],
   tolerance: u16,
   step: Step,
 ) with scenarios {
-  timed = cues.map(((owner, second, micros)) => (owner, second * 1_000_000 + micros))
-  with_files("", "", () => _ = compare_steps(modules, timed, tolerance, step))
+  with_files("", "", () => _ = compare_steps(modules, timed(cues), tolerance, step))
 }
 
 test "a step changes a result only where it changes the verdict" with scenarios {
@@ -160,8 +161,9 @@ test "a good module is never blamed for a step" (modules: [(Micros, Delay, Bool)
 
   with_files(script, field, () => {
     expect run_command("trim script field").exit_code == 0
-    for row in run_command("trim script field --step {step}us").stdout.lines()[1..4] {
-      result = row.words().list()[4..].join(" ")
+    output = run_command("trim script field --step {step}us").stdout
+    for module in 0..3 {
+      (_, result) = advice_in(output, module)
       expect is_pass(result) or result == "fails once its trim is rounded"
     }
   })

@@ -2,6 +2,7 @@
 import exec { Script }
 import server/scenarios { CommandResult, run_command }
 import ../main { one_cue, pulses, with_files }
+import ./output { module_row }
 
 test "a module that goes wrong in its trial isn't trimmed, and the others still are"
     with scenarios {
@@ -49,8 +50,7 @@ test "a module that goes wrong with any of its trims can't be checked" with scen
     Exec.register("/proc/self/exe", Script { code: 101 }, ["--trim-ms={bad_trim}"])
     run = run_command("trim script field --step 1ms")
     expect run.exit_code == 1
-    expect run.stdout.lines()[1].words().list().join(" ")
-      == "north {row} can't be checked, exited with code 101"
+    expect module_row(run.stdout, 0) == "north {row} can't be checked, exited with code 101"
   })
 }
 

@@ -3,8 +3,8 @@ import random
 import server/scenarios { CommandResult, read_file, run_command, write_file }
 import ../main { with_files }
 import ../units { Millis, Seconds }
-import ./output { is_pass, listed, micros_of, rows_of }
-import ./shows { Micros, Model, Owner, Second, field_with, realistic_show, script_with }
+import ./output { is_pass, listed, micros_of, module_row, rows_of }
+import ./shows { DrawnCue, Model, Owner, field_with_trims, realistic_show, script_with, timed }
 
 // What `check` says about one module. Its errors are in microseconds, and in the script's order.
 pub data Checked { errors: List<Int>, first_flagged: Text?, is_checked: Bool }
@@ -47,8 +47,8 @@ pub fn Checked.row(self, module: Int, trim: Int, result: Str) -> Text {
   "m{module} {millis_text(trim)} {range.join(" ")} {result}"
 }
 
-// Returns the module's result by the first four rules, or else the trim that's to be tried.
-pub fn Checked.next_step(self, trim: Int, tolerance: Int) -> (Text?, Int) {
+// Returns the result that this dry run settles, if any, and the trim that the module goes on with.
+pub fn Checked.next_trim(self, trim: Int, tolerance: Int) -> (Text?, Int) {
   if @passes() { return ("within tolerance", trim) }
   if not @is_checked { return ("can't be checked", trim) }
   if @is_too_far_apart(tolerance) {
@@ -61,7 +61,7 @@ pub fn Checked.next_step(self, trim: Int, tolerance: Int) -> (Text?, Int) {
   if new_trim.abs() > 1_000_000 { ("needs too large a trim", trim) } else { (none, new_trim) }
 }
 
-// Returns the module's result by the last three rules.
+// Returns the result of a module whose new trim was tried in this dry run.
 pub fn Checked.result_of_trial(self, was_too_far_apart: Bool = false) -> Text {
   if not @is_checked { return "can't be checked" }
   cue = @first_flagged else return "trimmed"
@@ -82,25 +82,24 @@ fn compare_with_check(modules: [Model], cues: [(Owner, Int)], tolerance: Int) ->
   owners = cues.map(cue => cue.0)
   var trims = modules.map(model => Int(model.trim else 0)), results = List<Text>()
   write_file("script", script_with(cues))
-  write_file("field", field_with(modules, trims))
+  write_file("field", field_with_trims(modules, trims))
 
   run = run_command("trim script field --tolerance {tolerance}us --out out")
   first = check_each("field", owners, tolerance)
-  steps = List.filled_by(3, module => first[module].next_step(trims[module], tolerance))
-  write_file("trial", field_with(modules, steps.map(step => step.1)))
+  proposals = List.filled_by(3, module => first[module].next_trim(trims[module], tolerance))
+  write_file("trial", field_with_trims(modules, proposals.map(proposal => proposal.1)))
   trials = check_each("trial", owners, tolerance)
-  for module, (settled, new_trim) in steps {
+  for module, (settled, new_trim) in proposals {
     trial = trials[module]
     result = settled else trial.result_of_trial(first[module].is_too_far_apart(tolerance))
     if result == "trimmed" { trims[module] = new_trim }
     measured = if result == "trimmed" { trial } else { first[module] }
-    expect run.stdout.lines()[1 + module].words().list().join(" ")
-      == measured.row(module, trims[module], result)
+    expect module_row(run.stdout, module) == measured.row(module, trims[module], result)
     results.push(result)
   }
 
   passed = results.map(result => is_pass(result))
-  expect read_file("out") == field_with(modules, trims)
+  expect read_file("out") == field_with_trims(modules, trims)
   expect check_each("out", owners, tolerance).map(checked => checked.passes()) == passed
   expect_verdict(run, results)
 
@@ -109,11 +108,10 @@ fn compare_with_check(modules: [Model], cues: [(Owner, Int)], tolerance: Int) ->
 
 test "trim agrees with check, and check passes just the modules that trim counted" (
   modules: [Model; 3],
-  cues: [(Owner, Second, Micros); 5],
+  cues: [DrawnCue; 5],
   tolerance: u16,
 ) with scenarios {
-  timed = cues.map(((owner, second, micros)) => (owner, second * 1_000_000 + micros))
-  with_files("", "", () => _ = compare_with_check(modules, timed, tolerance))
+  with_files("", "", () => _ = compare_with_check(modules, timed(cues), tolerance))
 }
 
 test "trim agrees with check on shows that are worth trimming" with scenarios {
