@@ -8,7 +8,7 @@ import ./output { advice_in, is_pass, module_row }
 import ./shows {
   DrawnCue, Micros, Model, Owner, field_with_trims, realistic_show, script_with, timed,
 }
-import ./trim_model { Delay, check_each, expect_verdict }
+import ./trim_model { Checked, Delay, check_each, expect_verdict }
 
 fn nearest_multiple(trim: Int, step: Int) -> Int {
   below = trim.floor_div(step) * step
@@ -16,6 +16,48 @@ fn nearest_multiple(trim: Int, step: Int) -> Int {
       .filter(multiple => multiple.abs() <= 1_000_000)
       .min_by(multiple => ((multiple - trim).abs(), multiple.abs()))
     else panic("one of them is nearer to zero than the trim")
+}
+
+// Returns the trim and the result that a module should get, given its `exact` result without a
+// step. `trim` is its trim from there and `old_trim` the field's, both rounded. `retest` is what
+// `check` says of it with `trim`, and `check_with` asks about any other.
+fn expected_with_step(
+  exact: Str,
+  trim: Int,
+  old_trim: Int,
+  retest: Checked,
+  tolerance: Int,
+  step: Int,
+  check_with: fn(Int) -> Checked,
+) -> (Int, Text) {
+  if exact == "can't be checked" { return (trim, exact) }
+  if retest.passes() {
+    return (trim, if exact == "trimmed" { exact } else { "within tolerance" })
+  }
+
+  // Whichever way it comes to fail, a module that's good without the step isn't blamed.
+  failure = if not is_pass(exact) {
+    exact
+  } else if retest.is_checked {
+    "fails once its trim is rounded"
+  } else {
+    "can't be checked"
+  }
+
+  // Its new trim has failed, so it goes back to the old one.
+  if trim != old_trim {
+    return (old_trim, if check_with(old_trim).passes() { "within tolerance" } else { failure })
+  }
+
+  // Its old trim has failed. Only a module that was within tolerance may try a trim other than 0.
+  (settled, new_trim) = retest.next_trim(trim, tolerance)
+  may_try = exact == "within tolerance" or retest.is_too_far_apart(tolerance)
+  if settled is not none or not may_try { return (trim, failure) }
+
+  tried = nearest_multiple(new_trim, step)
+  trial = check_with(tried)
+  if trial.passes() { return (tried, "trimmed") }
+  (trim, if trial.is_checked { failure } else { "can't be checked" })
 }
 
 // Runs `trim --step`, and compares it with `trim` alone and with what `check` says of each rounded
@@ -33,52 +75,29 @@ fn compare_steps(
 
   command = "trim script field --tolerance {tolerance}us"
   output = run_command(command).stdout
-  advice = List.filled_by(3, module => advice_in(output, module))
-  exact = advice.map(one => one.1)
-  var trims = advice.map(one => nearest_multiple(one.0, step)), results = copy exact
-  write_file("rounded", field_with_trims(modules, trims))
-  for module, checked in check_each("rounded", owners, tolerance) {
-    var others = copy trims
-    is_too_far_apart = checked.is_too_far_apart(tolerance)
-    has_old_trim = trims[module] == nearest_multiple(old_trims[module], step)
-    if is_too_far_apart and has_old_trim and exact[module] != "can't be checked" {
-      others[module] = 0
-      write_file("other", field_with_trims(modules, others))
-      trial = check_each("other", owners, tolerance)[module].result_of_trial(true)
-      if trial == "trimmed" { trims[module] = 0 }
-      if trial == "trimmed" or is_pass(exact[module]) { results[module] = trial }
-      continue
-    }
+  exact = List.filled_by(3, module => advice_in(output, module))
+  rounded = exact.map(((trim, _)) => nearest_multiple(trim, step))
+  write_file("rounded", field_with_trims(modules, rounded))
 
-    if checked.passes() == is_pass(exact[module]) { continue }
-
-    // Rounding has changed its verdict.
-    if checked.passes() {
-      results[module] = "within tolerance"
-      continue
-    }
-
-    if exact[module] == "trimmed" {
-      others[module] = nearest_multiple(old_trims[module], step)
-      trims[module] = others[module]
-      write_file("other", field_with_trims(modules, others))
-      passes = check_each("other", owners, tolerance)[module].passes()
-      results[module] = if passes { "within tolerance" } else { checked.result_of_trial() }
-    } else {
-      (settled, new_trim) = checked.next_trim(trims[module], tolerance)
-      others[module] = nearest_multiple(new_trim, step)
-      write_file("other", field_with_trims(modules, others))
-      results[module] =
-        settled else check_each("other", owners, tolerance)[module].result_of_trial()
-      if results[module] == "trimmed" { trims[module] = others[module] }
-    }
-  }
-
-  // Whichever way it came to fail, a module that's good without the step isn't blamed.
-  for module, edit result in results {
-    if is_pass(exact[module]) and not is_pass(result) and result != "can't be checked" {
-      result = "fails once its trim is rounded"
-    }
+  var trims = List<Int>(), results = List<Text>()
+  for module, retest in check_each("rounded", owners, tolerance) {
+    old_trim = nearest_multiple(old_trims[module], step)
+    (trim, result) = expected_with_step(
+      exact[module].1,
+      rounded[module],
+      old_trim,
+      retest,
+      tolerance,
+      step,
+      other => {
+        var others = copy rounded
+        others[module] = other
+        write_file("other", field_with_trims(modules, others))
+        check_each("other", owners, tolerance)[module]
+      },
+    )
+    trims.push(trim)
+    results.push(result)
   }
 
   run = run_command("{command} --step {step}us --out out")
@@ -89,7 +108,7 @@ fn compare_steps(
     expect module_row(run.stdout, module) == checked.row(module, trims[module], results[module])
   }
 
-  List.filled_by(3, module => (exact[module], results[module]))
+  List.filled_by(3, module => (exact[module].1, results[module]))
 }
 
 test "with a step, check still passes just the modules that trim counted" (
@@ -101,7 +120,7 @@ test "with a step, check still passes just the modules that trim counted" (
   with_files("", "", () => _ = compare_steps(modules, timed(cues), tolerance, step))
 }
 
-test "a step changes a result only where it changes the verdict" with scenarios {
+test "a step agrees with check on shows that are worth trimming" with scenarios {
   var rng = random.new(1), changes = Set<Text>()
   for _ in 0..60 {
     (modules, cues) = realistic_show(edit rng)

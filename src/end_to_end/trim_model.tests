@@ -62,7 +62,7 @@ pub fn Checked.next_trim(self, trim: Int, tolerance: Int) -> (Text?, Int) {
 }
 
 // Returns the result of a module whose new trim was tried in this dry run.
-pub fn Checked.result_of_trial(self, was_too_far_apart: Bool = false) -> Text {
+fn Checked.result_of_trial(self, was_too_far_apart: Bool) -> Text {
   if not @is_checked { return "can't be checked" }
   cue = @first_flagged else return "trimmed"
   if was_too_far_apart { "errors too far apart" } else { "cue {cue} is flagged even when trimmed" }
