@@ -1,13 +1,11 @@
-// Words the findings for the crew.
-import unicode
-import ./answers { Answers, Fault }
+// Words the findings for the crew, as the report that `check` prints.
+import ./answers { Answers }
 import ./judge {
   Finding, Judgment, Tolerance, is_good, is_off, is_unchecked, times_flagged, times_unchecked,
 }
 import ./show { Cue, Show }
 import ./units { Millis, Seconds }
-
-pub type Row = List<Text>
+import ./wording { Row, fault_text, is_other_problem, shows, signed, table_text }
 
 // The cells of the report's three tables, without their headings, and its last line.
 pub type Report {
@@ -40,30 +38,6 @@ spec fn are_all_cues(rows: [Row], show: Show) -> Bool {
   every row in rows {
     any cue in show.cues { is_about(row, show, cue) }
   }
-}
-
-// Whether a problem's first two letters tell it apart from "clock didn't advance".
-spec fn is_other_problem(text: Str) -> Bool {
-  text.size >= 2 and (text[0] != 'c' or text[1] != 'l')
-}
-
-pub fn fault_text(fault: Fault) -> Text {
-  claim is_other_problem(result)
-
-  match fault {
-    :bad_reply => "gave a bad reply"
-    :not_started(reason) => "couldn't be started ({reason})"
-    :timed_out => "timed out"
-    :exited(code) => "exited with code {code}"
-    :killed(signal) => "was killed by signal {signal}"
-    :stopped_by_terminal => "was stopped by the terminal"
-  }
-}
-
-// Writes a number's sign either way, unless it has been rounded to zero.
-pub fn signed(number: Str) -> Text {
-  if number.to_float() == 0.0 { return number.trim_prefix("-") }
-  if number.starts_with("-") { number } else { "+{number}" }
 }
 
 fn result_text(finding: Finding) -> Text {
@@ -214,18 +188,6 @@ pub fn Report.new(
 const module_headings: Row = ["MODULE", "PULSES", "OFFSET (ms)", "DRIFT (ppm)", "CUES", "RESULT"]
 const flagged_headings: Row = ["MODULE", "CUE", "SCRIPTED (s)", "CORRECTED (s)", "ERROR (ms)"]
 const unchecked_headings: Row = ["MODULE", "CUE", "SCRIPTED (s)", "REASON"]
-
-pub fn table_text(headings: Row, rows: [Row], alignments: [unicode.Align]) -> Text {
-  all_rows: List<Row> = [headings] + rows
-  unicode.format_table(all_rows, alignments)
-}
-
-// Whether a table was laid out from a line of headings and just these rows, and is in the text.
-pub spec fn shows(text: Str, rows: [Row]) -> Bool {
-  any unicode.format_table(cells, _) returned laid_out {
-    cells.size > 0 and cells[1..] == rows and text.contains(laid_out)
-  }
-}
 
 pub fn Report.text(self) -> Text {
   claim shows(result, @modules)

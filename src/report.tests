@@ -1,4 +1,4 @@
-import ./answers { Answers }
+import ./answers { Answers, Fault }
 import ./drift { Pulse }
 import ./show { Cue, Module }
 import ./units { LocalTime, ShowTime }
@@ -88,5 +88,3 @@ test "a cue that's out of reach gets that reason only if nothing else is wrong w
 test "a name can't add a line to the report" {
   expect report_on(["a\nPASS"], [0], [Answers {}]).lines().all(line => not line.starts_with("PASS"))
 }
-
-expect signed("-0.0") == "0.0" and signed("-0.1") == "-0.1" and signed("0.1") == "+0.1"

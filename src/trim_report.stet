@@ -1,8 +1,8 @@
 // Words the advice on trims for the crew.
-import ./report { Row, fault_text, shows, signed, table_text }
 import ./show { Show }
 import ./trimming { Advice, Outcome }
 import ./units { Millis }
+import ./wording { Row, fault_text, shows, signed, table_text }
 
 // The cells of the table, without its headings, and the last line.
 pub type TrimReport {
