@@ -52,8 +52,9 @@ data TrimOptions {
 
 TrimOptions is cli.Cli { out as "--out FILE" }
 
-// Why the input can't be used, in words for the user.
+// These say why a command stopped short, in words for the user. main gives each its exit code.
 data BadInput { message: Text }
+data NotWritten { message: Text }
 
 // Also returns the field's text, which couldn't be read again if it came from a pipe.
 fn read_show(script: cli.File, field: cli.File) -> (Show, Text) {
@@ -70,89 +71,96 @@ fn read_show(script: cli.File, field: cli.File) -> (Show, Text) {
   (planned, field_text)
 }
 
-// Prints the message on standard error, with any control characters escaped, and returns the code.
-fn report_error(exit_code: u8, message: Str) -> u8 {
-  io.report(exit_code, "dryrun: {system.unquoted_line(message)}")
+fn Options.broadcast(self, planned: Show) -> Broadcast {
+  Broadcast(planned.cues, @sync_every.micros())
 }
 
-// Whether these are the answers from a run of the whole show, as the options asked for it.
-spec fn is_run_of(planned: Show, answers: [Answers], pulses: Size, options: Options) -> Bool {
-  any rehearsal.rehearse(modules, broadcast, jobs, left_out) returned said {
-    modules == planned.modules
-      and left_out.is_empty()
-      and broadcast.cues == planned.cues
-      and broadcast.interval == options.sync_every.micros()
-      and broadcast.pulses() == pulses
-      and jobs == options.jobs
-      and identical(said, answers)
-  }
-}
-
-spec fn is_printed(report: Report) -> Bool {
-  any Report.text(shown) returned text { shown == report and io.printed() == text.bytes }
-}
-
-fn check(script: cli.File, field: cli.File, options: Options) -> u8 {
-  // An exit code of 0 or 1 is the verdict of the report that was printed, on the show that was
-  // read.
-  claim if result < 2 {
-    any Report.new(planned, answers, pulses, tolerance) returned report {
-      read_show returned (planned, _)
-        and is_run_of(planned, answers, pulses, options)
-        and tolerance == options.tolerance.micros()
-        and is_printed(report)
-        and (result == 0) == report.passes
-    }
-  }
-
-  (planned, _) = read_show(script, field) catch e { return report_error(2, e.message) }
-  broadcast = Broadcast(planned.cues, options.sync_every.micros())
-  answers = with Field = Processes(options.timeout) {
-    rehearsal.rehearse(planned.modules, broadcast, options.jobs) catch _ {
-      return report_error(3, "the dry run was interrupted")
-    }
-  }
-
-  report = Report(planned, answers, broadcast.pulses(), options.tolerance.micros())
-  io.write_stdout(report.text()) catch e {
-    return report_error(3, "the report is incomplete: {e.unquoted()}")
-  }
-
-  if report.passes { 0 } else { 1 }
-}
-
+// Whether the show was run and judged as the options asked.
 spec fn is_as_asked(
-  advised: Show,
+  planned: Show,
+  options: Options,
   broadcast: Broadcast,
   jobs: Jobs,
   tolerance: Int,
-  planned: Show,
-  options: Options,
 ) -> Bool {
-  advised == planned
-    and broadcast.cues == planned.cues
+  broadcast.cues == planned.cues
     and broadcast.interval == options.sync_every.micros()
     and jobs == options.jobs
     and tolerance == options.tolerance.micros()
 }
 
-// Whether this is the advice on the whole show, as the options asked for it.
-spec fn is_advice_on(planned: Show, advice: [Advice], options: Options, step: Step?) -> Bool {
-  if step is none {
-    any trimming.advise(advised, broadcast, jobs, tolerance) returned given {
-      is_as_asked(advised, broadcast, jobs, tolerance, planned, options) and given == advice
-    }
-  } else {
-    any steps.advise_in_steps(advised, broadcast, jobs, tolerance, size) returned given {
-      is_as_asked(advised, broadcast, jobs, tolerance, planned, options)
-        and size == step
-        and given == advice
-    }
+// Prints a report, and returns the exit code for its verdict.
+fn print_report(text: Str, passes: Bool) -> u8 {
+  io.write_stdout(text) catch e {
+    fail NotWritten { message: "the report is incomplete: {e.unquoted()}" }
+  }
+
+  if passes { 0 } else { 1 }
+}
+
+// Whether this text is all that was printed, and the exit code gives its verdict.
+spec fn is_reported(text: Str, passes: Bool, exit_code: u8) -> Bool {
+  io.printed() == text.bytes and exit_code == if passes { 0 } else { 1 }
+}
+
+// Whether these are the answers from a run of the whole show, as the options asked for it.
+spec fn is_run_of(
+  planned: Show,
+  answers: [Answers],
+  pulses: Size,
+  tolerance: Int,
+  options: Options,
+) -> Bool {
+  any rehearsal.rehearse(modules, broadcast, jobs, left_out) returned said {
+    modules == planned.modules
+      and left_out.is_empty()
+      and is_as_asked(planned, options, broadcast, jobs, tolerance)
+      and broadcast.pulses() == pulses
+      and identical(said, answers)
   }
 }
 
-spec fn is_table_printed(report: TrimReport) -> Bool {
-  any TrimReport.text(shown) returned text { shown == report and io.printed() == text.bytes }
+fn check(script: cli.File, field: cli.File, options: Options) -> u8 {
+  // The exit code is the verdict of the report that was printed, on the show that was read.
+  claim if succeeds {
+    any Report.new(planned, answers, pulses, tolerance) returned report {
+      read_show returned (planned, _)
+        and is_run_of(planned, answers, pulses, tolerance, options)
+        and any Report.text(shown) returned text {
+          shown == report and is_reported(text, report.passes, result)
+        }
+    }
+  }
+
+  (planned, _) = read_show(script, field)
+  broadcast = options.broadcast(planned)
+  answers = with Field = Processes(options.timeout) {
+    rehearsal.rehearse(planned.modules, broadcast, options.jobs)
+  }
+
+  report = Report(planned, answers, broadcast.pulses(), options.tolerance.micros())
+  print_report(report.text(), report.passes)
+}
+
+// Where `--out` writes the field. Its name is tested first, so that no dry run is wasted.
+type OutFile { path: Path }
+
+fn OutFile.new(path: Path) -> OutFile {
+  if io.exists(path) {
+    fail BadInput { message: io.error(path, :exists).unquoted() }
+  }
+
+  OutFile { path }
+}
+
+fn OutFile.save(self, field_text: Str, advice: [Advice]) {
+  trimmed = show.with_trims(field_text, advice.map(one => one.trim)) catch _ {
+    panic("the field was read once already")
+  }
+
+  io.save_new(@path, trimmed) catch e {
+    fail NotWritten { message: "the field wasn't written: {e.unquoted()}" }
+  }
 }
 
 // Whether the field was saved with the trims that were advised.
@@ -164,17 +172,36 @@ spec fn is_saved(field_text: Str, advice: [Advice]) -> Bool {
   }
 }
 
+// Whether this is the advice on the whole show, as the options asked for it.
+spec fn is_advice_on(planned: Show, advice: [Advice], options: Options, step: Step?) -> Bool {
+  if step is none {
+    any trimming.advise(advised, broadcast, jobs, tolerance) returned given {
+      advised == planned
+        and is_as_asked(planned, options, broadcast, jobs, tolerance)
+        and given == advice
+    }
+  } else {
+    any steps.advise_in_steps(advised, broadcast, jobs, tolerance, size) returned given {
+      advised == planned
+        and is_as_asked(planned, options, broadcast, jobs, tolerance)
+        and size == step
+        and given == advice
+    }
+  }
+}
+
 fn trim(script: cli.File, field: cli.File, options: Options, step: Step?, out: Path?) -> u8 {
-  // An exit code of 0 or 1 is the verdict of the table that was printed, on the show that was read,
-  // and any file that was asked for has been saved with the table's trims.
-  claim if result < 2 {
+  // The exit code is the verdict of the table that was printed, on the show that was read, and any
+  // file that was asked for has been saved with the table's trims.
+  claim if succeeds {
     any TrimReport.new(planned, advice) returned report {
       (any read_show(_, _) returned (as_read, field_text) {
         as_read == planned and (out is none or is_saved(field_text, advice))
       })
         and is_advice_on(planned, advice, options, step)
-        and is_table_printed(report)
-        and (result == 0) == report.passes
+        and any TrimReport.text(shown) returned text {
+          shown == report and is_reported(text, report.passes, result)
+        }
     }
   }
 
@@ -183,39 +210,20 @@ fn trim(script: cli.File, field: cli.File, options: Options, step: Step?, out: P
   claim before steps.advise_in_steps(_, _, _, _, _) { out is none or io.exists returned false }
   claim if out is none { io.save_new never called }
 
-  (planned, field_text) = read_show(script, field) catch e { return report_error(2, e.message) }
-  if out is some(path) {
-    is_taken = io.exists(path) catch e { return report_error(3, e.unquoted()) }
-    if is_taken { return report_error(2, io.error(path, :exists).unquoted()) }
-  }
-
-  broadcast = Broadcast(planned.cues, options.sync_every.micros())
+  (planned, field_text) = read_show(script, field)
+  out_file = out.map(path => OutFile(path))
+  broadcast = options.broadcast(planned)
   tolerance = options.tolerance.micros()
   advice = with Field = Processes(options.timeout) {
     match step {
       none => trimming.advise(planned, broadcast, options.jobs, tolerance)
       some(size) => steps.advise_in_steps(planned, broadcast, options.jobs, tolerance, size)
-    } catch _ {
-      return report_error(3, "the dry run was interrupted")
     }
   }
 
-  if out is some(path) {
-    trimmed = show.with_trims(field_text, advice.map(one => one.trim)) catch _ {
-      panic("the field was read once already")
-    }
-
-    io.save_new(path, trimmed) catch e {
-      return report_error(3, "the field wasn't written: {e.unquoted()}")
-    }
-  }
-
+  if out_file is some(file) { file.save(field_text, advice) }
   report = TrimReport(planned, advice)
-  io.write_stdout(report.text()) catch e {
-    return report_error(3, "the report is incomplete: {e.unquoted()}")
-  }
-
-  if report.passes { 0 } else { 1 }
+  print_report(report.text(), report.passes)
 }
 
 fn simulate_module(hardware: Hardware) {
@@ -229,28 +237,34 @@ fn simulate_module(hardware: Hardware) {
   if not module.is_disarmed() { fail BadInput { message: "the input ended before `disarm`" } }
 }
 
-fn run_module(hardware: Hardware) -> u8 {
-  simulate_module(hardware) catch e {
-    return match e {
-      BadInput(bad) => report_error(2, bad.message)
-      io.Error(reason) => report_error(3, reason.unquoted())
-    }
-  }
-
-  0
+// Prints the message on standard error, with any control characters escaped, and returns the code.
+fn report_error(exit_code: u8, message: Str) -> u8 {
+  io.report(exit_code, "dryrun: {system.unquoted_line(message)}")
 }
 
 fn main() -> u8 {
+  // An exit code of 0 or 1 from `check` or `trim` is its verdict, and never a failure's.
   claim every check(_, _, _) returned exit_code { result == exit_code }
   claim not cli.read<Command> returned :check(_, _, _) or check called
   claim every trim(_, _, _, _, _) returned exit_code { result == exit_code }
   claim not cli.read<Command> returned :trim(_, _, _, _) or trim called
+  claim if check failed or trim failed { result >= 2 }
 
   command = cli.read<Command>("dryrun") catch e { return cli.report(e) }
   match command {
     :check(script, field, options) => check(script, field, options)
     :trim(script, field, options, extra) =>
       trim(script, field, options, extra.step.map(step => Step(step.micros())), extra.out?.path())
-    :module(hardware) => run_module(hardware)
+    :module(hardware) => {
+      simulate_module(hardware)
+      0
+    }
+  } catch e {
+    match e {
+      BadInput(bad) => report_error(2, bad.message)
+      NotWritten(lost) => report_error(3, lost.message)
+      rehearsal.Interrupted(_) => report_error(3, "the dry run was interrupted")
+      io.Error(reason) => report_error(3, reason.unquoted())
+    }
   }
 }
