@@ -7,18 +7,21 @@ type Name = Text where not it.is_blank(), "can't be blank"
 
 type Time = Seconds where 0 <= it <= 1_000_000_000
 type Offset = Millis where -1_000_000_000_000 <= it <= 1_000_000_000_000
-type Span = Millis where 0 <= it <= 1_000_000_000_000
+type Lag = Millis where 0 <= it <= 1_000_000_000_000  // A jitter or a delay.
 type Drift = Ppm where -1_000_000 <= it <= 1_000_000  // From a stopped clock to double speed.
 type Percent = Int where 0 <= it <= 100
-pub type Trim = Millis where -1000 <= it <= 1000
+
+const max_trim_ms = 1000
+pub const max_trim_micros = 1000 * max_trim_ms
+pub type Trim = Millis where -max_trim_ms <= it <= max_trim_ms
 
 // How a simulated module differs from a perfect one. Only the module's own process acts on this.
 // The checks have to find it out from what the module reports.
 pub data Hardware {
   offset_ms: Offset = 0,      // what its clock reads when the show begins
   drift_ppm: Drift = 0,       // how fast its clock runs, or if negative, how slow
-  jitter_ms: Span = 0,        // the most that it's early or late in timing a pulse
-  delay_ms: Span = 0,         // how long it takes to fire
+  jitter_ms: Lag = 0,         // the most that it's early or late in timing a pulse
+  delay_ms: Lag = 0,          // how long it takes to fire
   loss_percent: Percent = 0,  // the chance that it misses a pulse
   deaf_from_s: Time? = none,  // when in the show it stops hearing pulses
   trim_ms: Trim? = none,      // how much earlier it aims each cue, or if negative, later
@@ -122,44 +125,24 @@ pub fn with_trims(text: Str, trims: [Trim]) -> Text {
 // A quoted cell runs on to the next quote, so two stray ones make a cell of all that's between.
 fn may_hold_a_row(cell: Str) -> Bool { cell.has(',') and (cell.has('\n') or cell.has('\r')) }
 
-// Returns the line on which the first row with such a cell begins. The header counts as a row, and
-// so does one of the wrong length.
-fn first_joined_row(text: Str) -> Size? {
+// Fails at the first row that has such a cell.
+fn refuse_joined_rows(text: Str) {
   var reader = csv.reader(text, ',')
   loop {
-    has_row = reader.next() catch _ { return none }  // Reading the cues will refuse it.
-    if not has_row { return none }
-    if reader.row.any(cell => may_hold_a_row(cell)) { return reader.line }
-  }
-}
-
-// Reads a script, which has a row for each cue, for a field that has these modules.
-pub fn parse_script(text: Str, take modules: List<Module>) -> Show {
-  claim if succeeds {
-    result.modules == modules and not result.cues.is_empty() and result.has_distinct_cues()
-  }
-
-  claim if succeeds {
-    any read_cues(script, _) returned planned { script == text and result == planned }
-  }
-
-  if first_joined_row(text) is some(line) {
-    fail Mistake {
-      message: "line {line}: a cell has both a line break and a comma, "
-        + "so a stray quote may have joined rows",
+    has_row = reader.next() catch _ { return }  // Reading the cues will refuse it.
+    if not has_row { return }
+    if reader.row.any(cell => may_hold_a_row(cell)) {
+      fail Mistake {
+        message: "line {reader.line}: a cell has both a line break and a comma, "
+          + "so a stray quote may have joined rows",
+      }
     }
   }
-
-  read_cues(text, modules)
 }
 
-fn read_cues(text: Str, take modules: List<Module>) -> Show {
-  claim if succeeds {
-    result.modules == modules and not result.cues.is_empty() and result.has_distinct_cues()
-  }
-
+fn read_cues(text: Str, modules: [Module]) -> List<Cue> {
   // No row is skipped. The other two calls read the header and find the end.
-  claim if succeeds { csv.Reader.next.calls.size == result.cues.size + 2 }
+  claim if succeeds { csv.Reader.next.calls.size == result.size + 2 }
 
   var positions = Map<Text, Size>()
   for position, module in modules {
@@ -192,6 +175,23 @@ fn read_cues(text: Str, take modules: List<Module>) -> Show {
     cues.push(Cue { name: row.cue, owner, time: row.time_s.units })
   }
 
+  cues
+}
+
+// Reads a script, which has a row for each cue, for a field that has these modules.
+pub fn parse_script(text: Str, take modules: List<Module>) -> Show {
+  claim if succeeds {
+    result.modules == modules and not result.cues.is_empty() and result.has_distinct_cues()
+  }
+
+  claim if succeeds {
+    any read_cues(script, _) returned cues { script == text and result.cues == cues }
+  }
+
+  // This takes a pass of its own, since joined rows are reported ahead of any other mistake. It
+  // also has to see the header and rows of the wrong length, which `read_cues` never gets.
+  refuse_joined_rows(text)
+  cues = read_cues(text, modules)
   if cues.is_empty() { fail Mistake { message: "the script has no cues" } }
   Show { modules, cues }
 }

@@ -3,7 +3,7 @@
 import random
 import ./drift { Pulse }
 import ./protocol { Message, Reply }
-import ./show { Hardware }
+import ./show { Hardware, max_trim_micros }
 import ./units { LocalTime, PulseTime, max_micros }
 
 pub table Refusal | message: Str {
@@ -11,8 +11,8 @@ pub table Refusal | message: Str {
   already_armed   | "the module was armed twice"
 }
 
-// The show time at which a cue is aimed. A trim may put it up to a second outside the show.
-type Aim = Int where -1_000_000 <= it <= max_micros + 1_000_000
+// The show time at which a cue is aimed. A trim may put it outside the show.
+type Aim = Int where -max_trim_micros <= it <= max_micros + max_trim_micros
 
 type Phase = unarmed | armed(module: Size) | disarmed
 

@@ -2,7 +2,7 @@
 import ./broadcast { Broadcast }
 import ./judge { Finding, Tolerance }
 import ./rehearsal { Jobs }
-import ./show { Show, Trim }
+import ./show { Show, Trim, max_trim_micros }
 import ./trials { has_had, has_passed, is_measured, run_with }
 import ./trimming {
   Advice, Outcome, advice_from, advise, are_errors_of, is_proposed, outcome_of_trial, propose,
@@ -25,7 +25,7 @@ pub fn rounded(trim: Trim, step: Step) -> Trim {
   }
 
   nearest = (trim.units.abs() + (step - 1) / 2) / step
-  most = 1_000_000 / step
+  most = max_trim_micros / step
   size = min(nearest, most) * step
   Millis.units(if trim < 0 { -size } else { size })
 }

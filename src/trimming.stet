@@ -85,7 +85,7 @@ pub spec fn is_proposed(
     are_errors_of(errors, show, finding)
       and if errors.latest - errors.earliest > 2 * tolerance {
         if trim == 0 { proposal is :settled(:too_far_apart) } else { proposal is :removal }
-      } else if centred(trim, errors).abs() > 1_000_000 {
+      } else if centred(trim, errors).abs() > 1_000_000 {  // README.md's limit, not the code's.
         proposal is :settled(:too_large)
       } else {
         proposal is :trial(new_trim) and new_trim.units == centred(trim, errors)
