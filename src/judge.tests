@@ -1,3 +1,4 @@
+import ./answers { answers_with }
 import ./drift { Pulse }
 import ./show { Cue, Module }
 
@@ -15,21 +16,18 @@ fn small_show() -> Show {
 
 // The answers of a module whose clock is 5 s ahead and runs at double speed. It fires each cue at
 // the show time that's given.
-fn answers_with(pulses: Size, fired: [(Size, ShowTime)]) -> Answers {
-  var answers = Answers {}
-  for n in 0..pulses {
-    answers.fit.add(Pulse { sent: n * 1_000_000, heard: 5_000_000 + n * 2_000_000 })
-  }
-
-  for (cue, time) in fired { answers.add_fire_time(cue, 5_000_000 + 2 * time) }
-  answers
+fn at_double_speed(pulses: Size, fired: [(Size, ShowTime)]) -> Answers {
+  answers_with(
+    List.filled_by(pulses, n => LocalTime(5_000_000 + n * 2_000_000)),
+    fired.map(((cue, time)) => (cue, LocalTime(5_000_000 + 2 * time))),
+  )
 }
 
 fn on_time() -> List<Answers> {
   [
-    answers_with(2, [(0, 2_000_000), (2, 1_000_000)]),
-    answers_with(2, [(1, 1_000_000)]),
-    answers_with(2, []),
+    at_double_speed(2, [(0, 2_000_000), (2, 1_000_000)]),
+    at_double_speed(2, [(1, 1_000_000)]),
+    at_double_speed(2, []),
   ]
 }
 
@@ -50,9 +48,9 @@ test "a cue exactly at the tolerance passes, and one a microsecond further is fl
   tolerance = each(0, 10_000)
   side = each(-1, 1)
   edge = 1_000_000 + side * tolerance
-  expect passes(judge_with(1, answers_with(2, [(1, edge)]), tolerance))
+  expect passes(judge_with(1, at_double_speed(2, [(1, edge)]), tolerance))
 
-  findings = judge_with(1, answers_with(2, [(1, edge + side)]), tolerance)
+  findings = judge_with(1, at_double_speed(2, [(1, edge + side)]), tolerance)
   expect findings[1].judgments == [Judgment { cue: 1, verdict: :flagged(edge + side) }]
   expect not passes(findings)
 }
@@ -81,25 +79,22 @@ test "0.2 ms of jitter never passes a cue that's 3 ms outside the tolerance, how
 }
 
 test "a module with fewer than two pulses is unestimated, even if it would fire on time" {
-  findings = judge_with(1, answers_with(each(0, 1), [(1, 1_000_000)]))
+  findings = judge_with(1, at_double_speed(each(0, 1), [(1, 1_000_000)]))
   expect findings[1].estimate is none
   expect findings[1].judgments == [Judgment { cue: 1, verdict: :unestimated }]
   expect not passes(findings)
 }
 
 test "an unestimated module fails the show even if it has no cues" {
-  expect not passes(judge_with(2, answers_with(1, [])))
+  expect not passes(judge_with(2, at_double_speed(1, [])))
 }
 
 test "a module with no cues passes if it's estimated, however odd its clock" {
-  var said = Answers {}
-  said.fit.add(Pulse { sent: 0, heard: 0 })
-  said.fit.add(Pulse { sent: 1_000_000, heard: each(1, 1_000_000_000_000) })
-  expect passes(judge_with(2, said))
+  expect passes(judge_with(2, answers_with([0, each(1, 1_000_000_000_000)], [])))
 }
 
 test "a cue that's fired other than once has no fire time" {
-  findings = judge_with(1, answers_with(2, List.filled(each(0, 2, 3), (1, 1_000_000))))
+  findings = judge_with(1, at_double_speed(2, List.filled(each(0, 2, 3), (1, 1_000_000))))
   expect findings[1].judgments == [Judgment { cue: 1, verdict: :no_fire_time }]
   expect not passes(findings)
 }

@@ -1,15 +1,6 @@
-import ./answers { Answers, Fault }
-import ./drift { Pulse }
+import ./answers { Answers, answers_with }
 import ./show { Cue, Module }
-import ./units { LocalTime, ShowTime }
-
-// The answers of a module whose clock read these times at 0 s and 1 s.
-fn answers_with(heard: [LocalTime], fired: [(Size, LocalTime)], fault: Fault? = none) -> Answers {
-  var answers = Answers { fault }
-  for n, time in heard { answers.fit.add(Pulse { sent: n * 1_000_000, heard: time }) }
-  for (cue, time) in fired { answers.add_fire_time(cue, time) }
-  answers
-}
+import ./units { ShowTime }
 
 // Makes a show whose cues are all at one time and have these owners, and reports on it.
 fn report_on(names: [Text], owners: [Size], answers: [Answers], time: ShowTime = 500_000) -> Text {

@@ -1,6 +1,6 @@
-import ./answers { Answers }
-import ./drift { Pulse }
+import ./answers { answers_with }
 import ./show { Cue, Module }
+import ./units { LocalTime }
 
 // One module, whose cues are out of order. With pulses at 0 s and 1 s, the last is out of reach.
 pub fn show_of(cues: Size) -> Show {
@@ -15,16 +15,13 @@ pub fn show_of(cues: Size) -> Show {
 // is a cue that it didn't fire.
 pub fn finding_with(errors: [Int?], pulses: Size = 2, fault: Fault? = none) -> Finding {
   show = show_of(errors.size)
-  var said = Answers { fault }
-  for n in 0..pulses {
-    said.fit.add(Pulse { sent: n * 1_000_000, heard: n * 1_000_000 })
-  }
-
+  var fired = List<(Size, LocalTime)>()
   for cue, error in errors {
-    if error is some(late) { said.add_fire_time(cue, show.cues[cue].time + late) }
+    if error is some(late) { fired.push((cue, show.cues[cue].time + late)) }
   }
 
-  judge.judge(show, [said], 10)[0]
+  heard = List.filled_by(pulses, n => LocalTime(n * 1_000_000))
+  judge.judge(show, [answers_with(heard, fired, fault)], 10)[0]
 }
 
 fn proposal_for(errors: [Int?], trim: Trim = 0) -> Proposal {
