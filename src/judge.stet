@@ -189,7 +189,8 @@ pub fn judge(show: Show, answers: [Answers], tolerance: Tolerance) -> List<Findi
       and finding.is_in_order()
   }
 
-  // A show that passes has no module or cue that's unchecked, and no cue that's off.
+  // The next two spell out the rule that a show never passes with a module or a cue that's
+  // unchecked, or a cue that's off. They don't use `is_good`, so they'd catch a slip in it.
   claim if passes(result) {
     every said in answers { said.fit.usable_pulses >= 2 and said.fault is none }
   }
@@ -202,7 +203,7 @@ pub fn judge(show: Show, answers: [Answers], tolerance: Tolerance) -> List<Findi
     }
   }
 
-  // A show with nothing wrong does pass.
+  // A show passes exactly when there's nothing wrong with it.
   claim passes(result) == every module, said in answers { is_good(show, module, said, tolerance) }
 
   claim every position, cue in show.cues {

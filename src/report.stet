@@ -165,9 +165,16 @@ pub fn Report.new(
       and name == show.modules[module].name
       and (outcome == "within tolerance") == is_good(show, module, answers[module], tolerance)
       and outcome.starts_with("unestimated") == not answers[module].fit.can_estimate()
-      and (answers[module].fit.usable_pulses >= 2 or outcome.starts_with("unestimated"))
       and outcome.starts_with("unestimated, clock didn't advance")
         == (answers[module].fit.usable_pulses >= 2 and not answers[module].fit.can_estimate())
+  }
+
+  // This spells out SPEC.md's rule on fewer than two usable pulses. It doesn't use `can_estimate`,
+  // so it would catch a slip in that.
+  claim every module, row in result.modules {
+    if answers[module].fit.usable_pulses < 2 {
+      row is [_, _, _, _, _, outcome] and outcome.starts_with("unestimated")
+    }
   }
 
   claim result.passes == every module, said in answers { is_good(show, module, said, tolerance) }
