@@ -279,9 +279,28 @@ pub fn advise(show: Show, broadcast: Broadcast, jobs: Jobs, tolerance: Tolerance
 
   trials = run_with(show, broadcast, jobs, tolerance, proposals.map(proposal => proposal.trim()))
   prove every rehearsal.rehearse(_, _, _, _) returned answers { answers.size == show.modules.size }
+  prove every module, proposal in proposals {
+    is_proposed(proposal, show, findings[module], show.modules[module].hardware.trim(), tolerance)
+  }
 
-  List.filled_by(findings.size, module => {
+  prove last rehearsal.rehearse(retrimmed, _, _, left_out) returned second
+    and identical(trials, judge.judge(show, second, tolerance))
+    and every module, proposal in proposals {
+      if proposal.trim() is some(trim) {
+        not left_out.has(module) and retrimmed[module].hardware.trim() == trim
+      } else {
+        left_out.has(module)
+      }
+    }
+
+  advice = List.filled_by(findings.size, module => {
     old_trim = show.modules[module].hardware.trim()
     conclude(show, old_trim, findings[module], proposals[module], trials[module])
   })
+
+  prove every n, one in advice {
+    is_concluded(one, show, show.modules[n].hardware.trim(), findings[n], proposals[n], trials[n])
+  }
+
+  advice
 }
