@@ -252,7 +252,7 @@ pub fn advise(show: Show, broadcast: Broadcast, jobs: Jobs, tolerance: Tolerance
     }
   }
 
-  // Each module's advice follows README.md's "Trim", from what it said itself in the two runs.
+  // Each module's advice follows README.md's rules, from what it said itself in the two runs.
   claim if succeeds {
     any rehearsal.rehearse(as_given, _, _, none_left_out) returned first {
       any rehearsal.rehearse(retrimmed, _, _, left_out) returned second {
