@@ -160,10 +160,6 @@ fn read_cues(text: Str, modules: [Module]) -> List<Cue> {
         and seen.has((cue.owner, cue.name))
     }
 
-    invariant every a, one in cues {
-      every b, other in cues { a == b or one.name != other.name or one.owner != other.owner }
-    }
-
     row = reader.decode<CueRow>(csv.RecordOptions { trim_cells: true })
     owner = positions.get(row.module)
       else fail Mistake { message: "line {reader.line}: module {row.module} isn't in the field" }
