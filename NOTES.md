@@ -35,7 +35,8 @@
   either way. A number that's finer or larger is refused, and never rounded.
 
 **The simulated modules**
-- Every module gets the whole script, and fires only its own cues.
+- Every module gets the whole script, and fires only its own cues. It refuses a cue that comes while
+  it isn't armed.
 - Pulses start at 0 and end with the first one after the last cue. A trim changes neither the pulses
   nor how they're heard, even if it aims a cue past the last of them.
 - A module fires as soon as its count gets to a cue, even if a pulse was about to set it right.
