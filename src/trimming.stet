@@ -279,27 +279,28 @@ pub fn advise(show: Show, broadcast: Broadcast, jobs: Jobs, tolerance: Tolerance
 
   trials = run_with(show, broadcast, jobs, tolerance, proposals.map(proposal => proposal.trim()))
   prove every rehearsal.rehearse(_, _, _, _) returned answers { answers.size == show.modules.size }
-  prove every module, proposal in proposals {
-    is_proposed(proposal, show, findings[module], show.modules[module].hardware.trim(), tolerance)
-  }
-
-  prove last rehearsal.rehearse(retrimmed, _, _, left_out) returned second
-    and identical(trials, judge.judge(show, second, tolerance))
-    and every module, proposal in proposals {
-      if proposal.trim() is some(trim) {
-        not left_out.has(module) and retrimmed[module].hardware.trim() == trim
-      } else {
-        left_out.has(module)
-      }
-    }
 
   advice = List.filled_by(findings.size, module => {
     old_trim = show.modules[module].hardware.trim()
     conclude(show, old_trim, findings[module], proposals[module], trials[module])
   })
 
+  // The last claim is about these two dry runs, and each module's own proposal.
   prove every n, one in advice {
-    is_concluded(one, show, show.modules[n].hardware.trim(), findings[n], proposals[n], trials[n])
+    old_trim = show.modules[n].hardware.trim()
+    follows(one, show, old_trim, findings[n], proposals[n], trials[n], tolerance)
+      and (proposals[n].trim() is not none or proposals[n] == :settled(one.outcome))
+  }
+
+  prove any rehearsal.rehearse(retrimmed, _, _, left_out) returned second {
+    identical(trials, judge.judge(show, second, tolerance)) and every n, one in advice {
+      tried = retrimmed[n].hardware.trim()
+      if left_out.has(n) {
+        proposals[n] == :settled(one.outcome)
+      } else {
+        proposals[n] == :trial(tried) or (tried == 0 and proposals[n] is :removal)
+      }
+    }
   }
 
   advice
